@@ -1,0 +1,14 @@
+# Notes
+
+## Open questions
+- **Which methods are "accurate" and "faster"?** The accurate one is the affine-invariant geometry, and it's the default. The usual faster one, log-Euclidean, only saves time on means, so log-Cholesky is offered too, which is faster at everything.
+- **How much is "within rounding"?** Rounding a thin, tilted matrix's entries moves its determinant far more than a round one's, so no fixed tolerance fits. Each matrix carries an estimate of its own.
+- **What does repair do with a matrix that meets a tiny floor, but is too close to singular to pass the positivity check?** The spec's two promises conflict there. Positivity wins, and the diagonal is raised by a rounding error's worth.
+
+## Rules that must always hold
+1. Every matrix that I get back is exactly symmetric.
+2. Every positive definite matrix that I get back passes the positivity check. Otherwise the call fails and says why.
+3. A matrix that passes the positivity check really does stretch positively in every direction.
+4. A blend never swells or collapses: its determinant stays between those of its inputs, within rounding.
+5. Repair leaves my matrix untouched if it already meets the floor, and anything that it changes then meets the floor.
+6. If I'm told that one matrix is larger than another, there's no direction in which it isn't.
