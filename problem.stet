@@ -1,0 +1,18 @@
+part of spd
+
+// Why a call failed. Rows, columns and positions in a list count from 0.
+pub type Problem = empty | not_square | not_finite(Position) | not_symmetric(Position)
+
+pub data Position { row: Int, column: Int }
+
+Problem is Shown {
+  fn text(self) -> Text {
+    match self {
+      :empty => "a matrix needs at least one row"
+      :not_square => "each row must have as many entries as there are rows"
+      :not_finite(at) => "the entry at row {at.row}, column {at.column} isn't finite"
+      :not_symmetric(at) =>
+        "the entry at row {at.row}, column {at.column} differs from its mirror image"
+    }
+  }
+}
