@@ -1,7 +1,12 @@
 part of spd
 
 // Why a call failed. Rows, columns and positions in a list count from 0.
-pub type Problem = empty | not_square | not_finite(Position) | not_symmetric(Position)
+pub type Problem =
+  | empty
+  | not_square
+  | not_finite(Position)
+  | not_symmetric(Position)
+  | not_positive
 
 pub data Position { row: Int, column: Int }
 
@@ -13,6 +18,7 @@ Problem is Shown {
       :not_finite(at) => "the entry at row {at.row}, column {at.column} isn't finite"
       :not_symmetric(at) =>
         "the entry at row {at.row}, column {at.column} differs from its mirror image"
+      :not_positive => "the matrix isn't positive definite, or is too close to singular to tell"
     }
   }
 }

@@ -3,6 +3,7 @@
 
 pub module
 
-part problem, symmetric
+part problem, symmetric, matrix
 
+import ./numerics/cholesky
 import ./numerics/square { Square }

@@ -26,3 +26,32 @@ pub inline fn Square.get(self, row: Int, column: Int) -> F64 { @entries[column *
 pub inline fn Square.set(edit self, row: Int, column: Int, value: F64) {
   @entries[column * @size + row] = value
 }
+
+pub inline fn Square.column(self, column: Int) -> edit [F64] { @entries.chunk(column, @size) }
+
+// Adds a multiple of one column to another, from `first_row` down.
+pub inline fn Square.add_column(edit self, target: Int, source: Int, times: F64, first_row: Int) {
+  @edit_columns(target, source, (edit to, edit from) => {
+    add_multiple(edit to[first_row..], from[first_row..], times)
+  })
+}
+
+// Lends two different columns at once.
+pub inline fn Square.edit_columns(edit self, a: Int, b: Int, change: fn(edit [F64], edit [F64])) {
+  require a != b
+
+  size = @size
+  start = min(a, b) * size
+  split = max(a, b) * size
+  if a < b {
+    change(edit @entries[..split][start..start + size], edit @entries[split..][..size])
+  } else {
+    change(edit @entries[split..][..size], edit @entries[..split][start..start + size])
+  }
+}
+
+pub inline fn add_multiple(edit target: [F64], source: [F64], times: F64) {
+  require target.size == source.size
+
+  for i in 0..target.size { target[i] += times * source[i] }
+}

@@ -1,0 +1,41 @@
+part of spd
+
+// A symmetric positive definite matrix.
+pub type Matrix { pub readonly symmetric: Symmetric, factor: Square }
+  claim @symmetric.is_positive()
+
+// The positivity check. It never passes a matrix that's singular or indefinite, and so it also
+// refuses one that rounding can't tell from those. The units of the rows make no difference.
+pub fn Symmetric.is_positive(self) -> Bool { cholesky.is_positive(@lower) }
+
+pub fn Matrix.new(rows: [List<F64>]) -> Matrix fails Problem { Matrix.of(Symmetric(rows)) }
+
+pub fn Matrix.of(take symmetric: Symmetric) -> Matrix fails Problem {
+  claim succeeds == (old symmetric).is_positive()
+  claim if succeeds { identical(result.symmetric, old symmetric) }
+
+  if not symmetric.is_positive() { fail :not_positive }
+  factor = cholesky.factor(symmetric.lower)
+  Matrix { symmetric, factor }
+}
+
+// The number of rows, which is also the number of columns.
+pub fn Matrix.size(self) -> Size { @symmetric.size() }
+
+pub fn Matrix.get(self, row: Int, column: Int) -> F64 {
+  require 0 <= row < @size(), 0 <= column < @size()
+
+  @symmetric.get(row, column)
+}
+
+pub fn Matrix.rows(self) -> List<List<F64>> {
+  claim identical(result, @symmetric.rows())
+
+  @symmetric.rows()
+}
+
+Matrix is Equal
+
+Matrix is Shown {
+  fn text(self) -> Text { "{@symmetric}" }
+}

@@ -1,0 +1,54 @@
+// Cholesky factors, and the positivity check that's built on them. A symmetric matrix is given by
+// its lower triangle.
+
+import ./square { Square }
+
+// How far rounding could mislead a factorization of this size, as a share of the diagonal.
+//
+// A factorization that finishes is exact for a matrix whose entry (i, j) is off by at most about
+// (n + 1) u sqrt(a_ii a_jj), where u is half an epsilon (Higham, Accuracy and Stability of
+// Numerical Algorithms, section 10.1). Those errors add up to n (n + 1) u, and this is over twice
+// as much.
+pub fn margin(size: Size) -> F64 { F64(size + 1) * F64(size + 1) * F64.epsilon() }
+
+// The positivity check. A plain factorization passes some singular and indefinite matrices by luck
+// of rounding, so this one has to finish with the margin taken off the diagonal.
+pub fn is_positive(lower: Square) -> Bool { factor_shrunk(lower, margin(lower.size)) is not none }
+
+// Returns the lower triangular L for which L L' is the matrix, which has passed the check.
+pub fn factor(lower: Square) -> Square {
+  factor_shrunk(lower, 0.0) else panic("the positivity check leaves room for any rounding")
+}
+
+// Returns, for each row, a power of two that brings its diagonal entry near 1 when both the row and
+// the column are multiplied by it. That changes no digits, and keeps the work clear of overflow.
+pub fn balancing_scales(lower: Square) -> List<F64> {
+  List.filled_by(lower.size, i => F64(1).ldexp(-lower.get(i, i).frexp().1.floor_div(2)))
+}
+
+simd fn factor_shrunk(lower: Square, shrink: F64) -> Square? {
+  size = lower.size
+  scales = balancing_scales(lower)
+  var work =
+    Square.lower(size, (row, column) => lower.get(row, column) * scales[row] * scales[column])
+
+  for column in 0..size {
+    work.set(column, column, work.get(column, column) * (1.0 - shrink))
+    for done in 0..column {
+      work.add_column(column, done, -work.get(column, done), column)
+    }
+
+    // An entry that isn't finite always spoils a pivot, so this refuses those too.
+    pivot = work.get(column, column)
+    if not (pivot > 0.0 and pivot.is_finite()) { return none }
+    root = pivot.sqrt()
+    work.set(column, column, root)
+    for edit entry in work.column(column)[column + 1..] { entry /= root }
+  }
+
+  for column in 0..size {
+    for row in column..size { work.set(row, column, work.get(row, column) / scales[row]) }
+  }
+
+  work
+}

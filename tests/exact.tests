@@ -1,0 +1,43 @@
+// Answers with no rounding at all, worked out in whole numbers. Nothing here calls the package.
+
+import big { Integer }
+
+pub type Whole = List<List<Integer>>
+
+// Returns the matrices with every entry multiplied by one power of two, which makes them all whole.
+pub fn in_whole_numbers(matrices: [List<List<F64>>]) -> List<Whole> {
+  exponents = matrices.flat_map(rows => rows.flat_map(row => row.map(entry => entry.frexp().1)))
+  lowest = exponents.min() else 0
+  matrices.map(rows => rows.map(row => row.map(entry => {
+    (fraction, exponent) = entry.frexp()
+    digits = Integer.from_float(fraction.ldexp(53)) else panic("the entry is finite")
+    digits.shl(exponent - lowest)
+  })))
+}
+
+// Returns the determinant if every leading minor is positive, which is Sylvester's test for a
+// positive definite matrix. This is Bareiss's elimination, whose divisions leave no remainder.
+pub fn positive_determinant(take rows: Whole) -> Integer? {
+  var minor = Integer.from_int(1)
+  for k in 0..rows.size {
+    if rows[k][k].sign() <= 0 { return none }
+    for i in k + 1..rows.size {
+      for j in k + 1..rows.size {
+        crossed = rows[i][j].mul(rows[k][k]).sub(rows[i][k].mul(rows[k][j]))
+        rows[i][j] = (crossed.div_rem_floor(minor) else panic("the minor is positive")).quotient
+      }
+    }
+
+    minor = rows[k][k]
+  }
+
+  minor
+}
+
+pub fn is_positive(rows: List<List<F64>>) -> Bool {
+  positive_determinant(in_whole_numbers([rows])[0]) is not none
+}
+
+expect is_positive([[2.0, 1.0], [1.0, 0.5000000000000001]])
+expect not is_positive([[2.0, 1.0], [1.0, 0.5]])
+expect not is_positive([[-1.0, 0.0], [0.0, -1.0]])

@@ -1,0 +1,54 @@
+// Random matrices, and plain arithmetic on rows to judge answers by. Nothing here calls the
+// package.
+
+import random { Rng }
+
+pub type Rows = List<List<F64>>
+pub type SmallSize = Int where 1 <= it <= 6
+
+pub fn rows_by(size: Int, entry: fn(Int, Int) -> F64) -> Rows {
+  List.filled_by(size, i => List.filled_by(size, j => entry(i, j)))
+}
+
+pub fn diagonal(values: [F64]) -> Rows {
+  rows_by(values.size, (i, j) => if i == j { values[i] } else { 0.0 })
+}
+
+pub fn product(a: Rows, b: Rows) -> Rows {
+  rows_by(a.size, (i, j) => List.filled_by(a.size, k => a[i][k] * b[k][j]).sum())
+}
+
+// Returns `by` times `rows` times the transpose of `by`, made exactly symmetric.
+pub fn transformed(rows: Rows, by: Rows) -> Rows {
+  full = product(product(by, rows), rows_by(by.size, (i, j) => by[j][i]))
+  rows_by(rows.size, (i, j) => full[max(i, j)][min(i, j)])
+}
+
+// Returns a matrix with these eigenvalues, up to rounding, and random axes.
+pub fn tilted(edit rng: Rng, values: [F64]) -> Rows {
+  var rows = diagonal(values)
+  for _ in 0..2 {
+    normal = List.filled_by(values.size, _ => rng.normal())
+    length = normal.sum(x => x * x)
+    mirror = rows_by(values.size, (i, j) => F64(Int(i == j)) - 2.0 * normal[i] * normal[j] / length)
+    rows = transformed(rows, mirror)
+  }
+
+  rows
+}
+
+// Returns numbers that are spread over `digits` powers of ten, around 1.
+pub fn spread(edit rng: Rng, count: Int, digits: F64) -> List<F64> {
+  List.filled_by(count, _ => F64(10).pow(digits * (rng.float() - 0.5)))
+}
+
+// Returns a positive definite matrix whose eigenvalues span up to `digits` powers of ten.
+pub fn positive(edit rng: Rng, size: Int, digits: F64) -> Rows {
+  values = spread(edit rng, size, digits)
+  tilted(edit rng, values)
+}
+
+// Returns the matrix with each row measured in a random unit of its own.
+pub fn in_mixed_units(edit rng: Rng, rows: Rows, digits: F64) -> Rows {
+  transformed(rows, diagonal(spread(edit rng, rows.size, digits)))
+}
