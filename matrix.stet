@@ -1,7 +1,14 @@
 part of spd
 
 // A symmetric positive definite matrix.
-pub type Matrix { pub readonly symmetric: Symmetric, factor: Square }
+pub type Matrix {
+  pub readonly symmetric: Symmetric,
+  // The determinant is given as its natural logarithm, which can't overflow.
+  pub readonly log_determinant: F64,
+  // How far rounding may have moved `log_determinant`. It grows as a tilted matrix gets thinner.
+  pub readonly log_determinant_error: F64,
+  factor: Square,
+}
   claim @symmetric.is_positive()
 
 // The positivity check. It never passes a matrix that's singular or indefinite, and so it also
@@ -16,7 +23,8 @@ pub fn Matrix.of(take symmetric: Symmetric) -> Matrix fails Problem {
 
   if not symmetric.is_positive() { fail :not_positive }
   factor = cholesky.factor(symmetric.lower)
-  Matrix { symmetric, factor }
+  (log_determinant, log_determinant_error) = cholesky.log_determinant(symmetric.lower, factor)
+  Matrix { symmetric, log_determinant, log_determinant_error, factor }
 }
 
 // The number of rows, which is also the number of columns.

@@ -1,7 +1,7 @@
 // Cholesky factors, and the positivity check that's built on them. A symmetric matrix is given by
 // its lower triangle.
 
-import ./square { Square }
+import ./square { Square, add_multiple }
 
 // How far rounding could mislead a factorization of this size, as a share of the diagonal.
 //
@@ -51,4 +51,32 @@ simd fn factor_shrunk(lower: Square, shrink: F64) -> Square? {
   }
 
   work
+}
+
+// Returns the inverse of a factor, times `right`.
+pub simd fn solve(factor: Square, take right: Square) -> Square {
+  for column in 0..right.size {
+    edit unknowns = right.column(column)
+    for row in 0..factor.size {
+      if unknowns[row] == 0.0 { continue }
+      found = unknowns[row] / factor.get(row, row)
+      unknowns[row] = found
+      add_multiple(edit unknowns[row + 1..], factor.column(row)[row + 1..], -found)
+    }
+  }
+
+  right
+}
+
+// Returns the logarithm of a matrix's determinant, and a generous estimate of how far rounding can
+// move it, whether in the matrix's entries or in the work that made them.
+pub fn log_determinant(lower: Square, factor: Square) -> (F64, F64) {
+  logs = List.filled_by(lower.size, i => 2.0 * factor.get(i, i).ln())
+
+  // Scale the matrix to a diagonal of ones. The trace of its inverse then says how much a change in
+  // the entries' last digits is magnified.
+  roots = List.filled_by(lower.size, i => lower.get(i, i).sqrt())
+  inverse = solve(factor, Square.diagonal(roots))
+  magnification = inverse.dot(inverse) + logs.sum(log => log.abs())
+  (logs.sum(), 4.0 * F64(lower.size + 1) * F64.epsilon() * magnification)
 }

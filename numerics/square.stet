@@ -1,6 +1,8 @@
 // The dense square matrix that the numerical routines work on. It's stored column by column, and
 // the routines are arranged so that their inner loops run down a column.
 
+import math
+
 pub type Square { pub readonly size: Size, entries: List<F64> }
 
 Square is Equal
@@ -21,6 +23,10 @@ pub fn Square.lower(size: Size, entry: fn(Int, Int) -> F64) -> Square {
   built
 }
 
+pub fn Square.diagonal(values: [F64]) -> Square {
+  Square.lower(values.size, (row, column) => if row == column { values[row] } else { 0.0 })
+}
+
 pub inline fn Square.get(self, row: Int, column: Int) -> F64 { @entries[column * @size + row] }
 
 pub inline fn Square.set(edit self, row: Int, column: Int, value: F64) {
@@ -28,6 +34,9 @@ pub inline fn Square.set(edit self, row: Int, column: Int, value: F64) {
 }
 
 pub inline fn Square.column(self, column: Int) -> edit [F64] { @entries.chunk(column, @size) }
+
+// The sum of the products of the two matrices' entries.
+pub fn Square.dot(self, other: Square) -> F64 { math.dot(@entries, other.entries) }
 
 // Adds a multiple of one column to another, from `first_row` down.
 pub inline fn Square.add_column(edit self, target: Int, source: Int, times: F64, first_row: Int) {

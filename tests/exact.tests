@@ -6,13 +6,17 @@ pub type Whole = List<List<Integer>>
 
 // Returns the matrices with every entry multiplied by one power of two, which makes them all whole.
 pub fn in_whole_numbers(matrices: [List<List<F64>>]) -> List<Whole> {
-  exponents = matrices.flat_map(rows => rows.flat_map(row => row.map(entry => entry.frexp().1)))
-  lowest = exponents.min() else 0
+  lowest = lowest_exponent(matrices)
   matrices.map(rows => rows.map(row => row.map(entry => {
     (fraction, exponent) = entry.frexp()
     digits = Integer.from_float(fraction.ldexp(53)) else panic("the entry is finite")
     digits.shl(exponent - lowest)
   })))
+}
+
+fn lowest_exponent(matrices: [List<List<F64>>]) -> Int {
+  exponents = matrices.flat_map(rows => rows.flat_map(row => row.map(entry => entry.frexp().1)))
+  exponents.min() else panic("there is an entry")
 }
 
 // Returns the determinant if every leading minor is positive, which is Sylvester's test for a
@@ -38,6 +42,15 @@ pub fn is_positive(rows: List<List<F64>>) -> Bool {
   positive_determinant(in_whole_numbers([rows])[0]) is not none
 }
 
+// Only the last step rounds, which takes the logarithm of the exact determinant's leading bits.
+pub fn log_determinant(rows: List<List<F64>>) -> F64 {
+  whole = positive_determinant(in_whole_numbers([rows])[0]) else panic("the matrix is positive")
+  bits = whole.to_radix(2).size
+  fraction = whole.divide_to_float(Integer.from_int(1).shl(bits)) else panic("it's below 1")
+  fraction.ln() + F64(bits + (lowest_exponent([rows]) - 53) * rows.size) * F64(2).ln()
+}
+
+expect log_determinant([[2.0, 1.0], [1.0, 3.0]]).is_near(F64(5).ln(), 1e-15)
 expect is_positive([[2.0, 1.0], [1.0, 0.5000000000000001]])
 expect not is_positive([[2.0, 1.0], [1.0, 0.5]])
 expect not is_positive([[-1.0, 0.0], [0.0, -1.0]])

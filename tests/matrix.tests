@@ -47,3 +47,21 @@ test "near the boundary, the check only passes what's exactly positive" (
   rows = in_mixed_units(edit rng, borderline, each(0.0, 100.0))
   if Symmetric(rows).is_positive() { expect exact.is_positive(rows) }
 }
+
+test "a determinant too large for a float still has a logarithm" {
+  expect Matrix(diagonal([1e300, 1e300])).log_determinant.is_near(600.0 * F64(10).ln(), 1e-12)
+}
+
+test "a log determinant is within its stated error of the exact one" (seed: u32, size: SmallSize) {
+  var rng = random.new(seed)
+  thin = positive(edit rng, size, each(1.0, 13.0))
+  matrix = Matrix(in_mixed_units(edit rng, thin, each(0.0, 100.0)))
+  expected = exact.log_determinant(matrix.rows())
+  expect matrix.log_determinant.is_near(expected, matrix.log_determinant_error)
+}
+
+test "the stated error is small unless the matrix is both thin and tilted" {
+  expect Matrix([[2.0, 1.0], [1.0, 3.0]]).log_determinant_error < 2e-14
+  expect Matrix(diagonal([1e12, 1e-12])).log_determinant_error < 2e-13
+  expect Matrix([[1.0, 0.999999], [0.999999, 1.0]]).log_determinant_error < 3e-9
+}
