@@ -1,5 +1,3 @@
-part of spd
-
 // Why a call failed. Rows, columns and positions in a list count from 0.
 pub type Problem =
   | empty
@@ -7,6 +5,8 @@ pub type Problem =
   | not_finite(Position)
   | not_symmetric(Position)
   | not_positive
+  | out_of_range
+  | no_convergence
 
 pub data Position { row: Int, column: Int }
 
@@ -19,6 +19,8 @@ Problem is Shown {
       :not_symmetric(at) =>
         "the entry at row {at.row}, column {at.column} differs from its mirror image"
       :not_positive => "the matrix isn't positive definite, or is too close to singular to tell"
+      :out_of_range => "the work needs a matrix that's too large, small or thin for 64-bit floats"
+      :no_convergence => "the iteration didn't settle on an answer"
     }
   }
 }

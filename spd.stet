@@ -3,7 +3,12 @@
 
 pub module
 
-part problem, symmetric, matrix
+part symmetric, matrix, powers
 
 import ./numerics/cholesky
+import ./numerics/singular { Ellipsoid }
 import ./numerics/square { Square }
+import ./problem
+
+pub type Problem = problem.Problem
+pub type Position = problem.Position

@@ -35,6 +35,20 @@ pub inline fn Square.set(edit self, row: Int, column: Int, value: F64) {
 
 pub inline fn Square.column(self, column: Int) -> edit [F64] { @entries.chunk(column, @size) }
 
+pub fn Square.is_finite(self) -> Bool { @entries.all(entry => entry.is_finite()) }
+
+// The binary exponent of the entry that's furthest from 0.
+pub fn Square.largest_exponent(self) -> Int {
+  var largest = 0.0
+  for entry in @entries { largest = max(largest, entry.abs()) }
+  largest.frexp().1
+}
+
+// Multiplies every entry by 2 to the power of `shift`, which changes none of its digits.
+pub fn Square.shift_exponents(edit self, shift: Int) {
+  for edit entry in @entries { entry = entry.ldexp(shift) }
+}
+
 // The sum of the products of the two matrices' entries.
 pub fn Square.dot(self, other: Square) -> F64 { math.dot(@entries, other.entries) }
 

@@ -52,3 +52,14 @@ pub fn positive(edit rng: Rng, size: Int, digits: F64) -> Rows {
 pub fn in_mixed_units(edit rng: Rng, rows: Rows, digits: F64) -> Rows {
   transformed(rows, diagonal(spread(edit rng, rows.size, digits)))
 }
+
+// Returns how far a matrix is from a positive definite one, with each entry's error measured
+// against the diagonal entries in its row and column. So a huge row can't hide the errors in a tiny
+// one.
+pub fn scaled_gap(actual: Rows, expected: Rows) -> F64 {
+  gaps = rows_by(expected.size, (i, j) => {
+    (actual[i][j] - expected[i][j]) / expected[i][i].sqrt() / expected[j][j].sqrt()
+  })
+
+  gaps.sum(row => row.sum(gap => gap * gap)).sqrt()
+}

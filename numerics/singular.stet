@@ -1,0 +1,110 @@
+// The axes of F F', found from the factor F by the one-sided Jacobi method. Working on F loses half
+// as many digits as working on F F' would. Each step also mixes entries only within a row, so a
+// small row keeps its digits however large the others are.
+
+import math
+import ../problem { Problem }
+import ./rotation { Rotation, max_sweeps }
+import ./square { Square, add_multiple }
+
+// The columns of `axes` are perpendicular unit vectors, and F F' has the square of `lengths[k]` as
+// its eigenvalue along column k. These are F's left singular vectors and singular values.
+pub data Ellipsoid { axes: Square, lengths: List<F64> }
+
+// The work is scaled so that its largest entry is about 2 to this power. That leaves the most room
+// below it for small lengths, while sums of squares still fit.
+const top_exponent = 480
+const smallest_square = 1e-290
+
+pub fn Ellipsoid.of(take factor: Square) -> Ellipsoid fails Problem {
+  if not factor.is_finite() { fail :out_of_range }
+  shift = top_exponent - factor.largest_exponent()
+  factor.shift_exponents(shift)
+  separate_scales(edit factor)
+  make_columns_perpendicular(edit factor)
+
+  var lengths = List<F64>()
+  for k in 0..factor.size {
+    edit column = factor.column(k)
+    scaled_length = math.dot(column, column).sqrt()
+    for edit entry in column { entry /= scaled_length }
+    length = scaled_length.ldexp(-shift)
+    if not (F64.smallest_normal() <= length <= F64.max_value()) { fail :out_of_range }
+    lengths.push(length)
+  }
+
+  Ellipsoid { axes: factor, lengths }
+}
+
+// Reflects the rows so that the longest lies in the first column, the next in the first two, and so
+// on, which leaves F F' as it was. Otherwise one huge row would make all the columns look parallel.
+simd fn separate_scales(edit factor: Square) fails Problem {
+  size = factor.size
+  var squares = List.filled(size, 0.0), overlaps = List.filled(size, 0.0)
+  var normal = List.filled(size, 0.0)
+  for first in 0..size {
+    squares.fill(0.0)
+    for column in first..size {
+      for row, entry in factor.column(column) { squares[row] += entry * entry }
+    }
+
+    longest = squares.find_max_by(square => square) else panic("there is a row")
+    if squares[longest] < smallest_square { fail :out_of_range }
+    leading = factor.get(longest, first)
+    reflected = -squares[longest].sqrt().copysign(leading)
+
+    // Householder's reflection, in a mirror whose normal is scaled to begin with 1.
+    normal[first] = 1.0
+    for column in first + 1..size {
+      normal[column] = factor.get(longest, column) / (leading - reflected)
+    }
+
+    overlaps.fill(0.0)
+    for column in first..size {
+      add_multiple(edit overlaps, factor.column(column), normal[column])
+    }
+
+    strength = (leading - reflected) / reflected
+    for column in first..size {
+      add_multiple(edit factor.column(column), overlaps, strength * normal[column])
+      factor.set(longest, column, if column == first { reflected } else { 0.0 })
+    }
+  }
+}
+
+simd fn make_columns_perpendicular(edit factor: Square) fails Problem {
+  size = factor.size
+  tolerance = F64(size).sqrt() * F64.epsilon()
+  var squares = List.filled(size, 0.0)
+  for _ in 0..max_sweeps {
+    for k in 0..size { squares[k] = squared_length(factor.column(k)) }
+
+    var is_settled = true
+    for p in 0..size {
+      for q in p + 1..size {
+        overlap = math.dot(factor.column(p), factor.column(q))
+        if overlap.abs() <= tolerance * squares[p].sqrt() * squares[q].sqrt() { continue }
+        is_settled = false
+        rotation = Rotation.clearing(squares[p], squares[q], overlap)
+        factor.edit_columns(
+          p,
+          q,
+          (edit first, edit second) => rotation.apply(edit first, edit second),
+        )
+        squares[p] = updated_square(squares[p], -rotation.tangent * overlap, factor.column(p))
+        squares[q] = updated_square(squares[q], rotation.tangent * overlap, factor.column(q))
+      }
+    }
+
+    if is_settled { return }
+  }
+
+  fail :no_convergence
+}
+
+// Measures the column afresh if the change would cancel most of the square's digits.
+inline fn updated_square(square: F64, change: F64, column: [F64]) -> F64 {
+  if change > -0.5 * square { square + change } else { squared_length(column) }
+}
+
+inline fn squared_length(column: [F64]) -> F64 { math.dot(column, column) }
