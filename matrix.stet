@@ -27,6 +27,12 @@ pub fn Matrix.of(take symmetric: Symmetric) -> Matrix fails Problem {
   Matrix { symmetric, log_determinant, log_determinant_error, factor }
 }
 
+// Admits a result that would be positive definite in exact arithmetic. If it fails the check, then
+// floats couldn't hold it, and it isn't the caller's matrix that was invalid.
+fn Matrix.of_computed(take lower: Square) -> Matrix fails Problem {
+  Matrix.of(Symmetric { lower }) catch _ { fail :out_of_range }
+}
+
 // The number of rows, which is also the number of columns.
 pub fn Matrix.size(self) -> Size { @symmetric.size() }
 

@@ -16,3 +16,32 @@ pub fn Matrix.axes(self) -> List<Axis> fails Problem {
   axes.sort_by(axis => axis.value)
   axes
 }
+
+// Returns the positive definite matrix whose square is this one.
+pub fn Matrix.sqrt(self) -> Matrix fails Problem { @power(0.5) }
+
+pub fn Matrix.root(self, degree: Int) -> Matrix fails Problem {
+  if degree < 1 { fail :bad_exponent }
+  @power(1.0 / F64(degree))
+}
+
+// Raises each eigenvalue to a power, and keeps the axes.
+pub fn Matrix.power(self, exponent: F64) -> Matrix fails Problem {
+  if not exponent.is_finite() { fail :bad_exponent }
+  if exponent == 0.0 { return Matrix.of_computed(Square.identity(@size())) }
+  if exponent == 1.0 { return self }
+
+  // A power is ruled by its longest axes, and an ellipsoid knows its longest ones best. So a
+  // negative power is taken as a positive power of the inverse.
+  ellipsoid = Ellipsoid.of(if exponent > 0.0 { @factor } else { @inverse_factor() })
+  values = ellipsoid.lengths.map(length => length.pow(2.0 * exponent.abs()))
+  Matrix.of_computed(ellipsoid.axes.outer_sum(values))
+}
+
+pub fn Matrix.inverse(self) -> Matrix fails Problem {
+  Matrix.of_computed(@inverse_factor().times_transpose())
+}
+
+fn Matrix.inverse_factor(self) -> Square {
+  cholesky.solve(@factor, Square.identity(@size())).transposed()
+}

@@ -27,6 +27,8 @@ pub fn Square.diagonal(values: [F64]) -> Square {
   Square.lower(values.size, (row, column) => if row == column { values[row] } else { 0.0 })
 }
 
+pub fn Square.identity(size: Size) -> Square { Square.diagonal(List.filled(size, 1.0)) }
+
 pub inline fn Square.get(self, row: Int, column: Int) -> F64 { @entries[column * @size + row] }
 
 pub inline fn Square.set(edit self, row: Int, column: Int, value: F64) {
@@ -48,6 +50,34 @@ pub fn Square.largest_exponent(self) -> Int {
 pub fn Square.shift_exponents(edit self, shift: Int) {
   for edit entry in @entries { entry = entry.ldexp(shift) }
 }
+
+pub fn Square.transposed(self) -> Square {
+  var flipped = Square.zero(@size)
+  for column in 0..@size {
+    for row, entry in @column(column) { flipped.set(column, row, entry) }
+  }
+
+  flipped
+}
+
+// Returns the lower triangle of the sum of `weights[k]` c c', over each column c. If the columns
+// are eigenvectors, that's the matrix which has the weights as its eigenvalues.
+pub simd fn Square.outer_sum(self, weights: [F64]) -> Square {
+  require weights.size == @size
+
+  var sum = Square.zero(@size)
+  for column in 0..@size {
+    for k, weight in weights {
+      times = weight * @get(column, k)
+      add_multiple(edit sum.column(column)[column..], @column(k)[column..], times)
+    }
+  }
+
+  sum
+}
+
+// Returns the lower triangle of this matrix times its transpose.
+pub fn Square.times_transpose(self) -> Square { @outer_sum(List.filled(@size, 1.0)) }
 
 // The sum of the products of the two matrices' entries.
 pub fn Square.dot(self, other: Square) -> F64 { math.dot(@entries, other.entries) }
