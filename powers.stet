@@ -42,6 +42,17 @@ pub fn Matrix.inverse(self) -> Matrix fails Problem {
   Matrix.of_computed(@inverse_factor().times_transpose())
 }
 
+// Returns the symmetric matrix whose exponential is this one.
+pub fn Matrix.log(self) -> Symmetric fails Problem {
+  ellipsoid = Ellipsoid.of(@factor)
+  Symmetric { lower: ellipsoid.axes.outer_sum(ellipsoid.log_eigenvalues()) }
+}
+
+pub fn Symmetric.exp(self) -> Matrix fails Problem {
+  spectrum = Spectrum.of(@lower)
+  Matrix.of_computed(spectrum.axes.outer_sum(spectrum.values.map(value => value.exp())))
+}
+
 fn Matrix.inverse_factor(self) -> Square {
   cholesky.solve(@factor, Square.identity(@size())).transposed()
 }

@@ -6,6 +6,7 @@ pub module
 part symmetric, matrix, powers
 
 import ./numerics/cholesky
+import ./numerics/eigen { Spectrum }
 import ./numerics/singular { Ellipsoid }
 import ./numerics/square { Square }
 import ./problem

@@ -36,6 +36,8 @@ pub fn Ellipsoid.of(take factor: Square) -> Ellipsoid fails Problem {
   Ellipsoid { axes: factor, lengths }
 }
 
+pub fn Ellipsoid.log_eigenvalues(self) -> List<F64> { @lengths.map(length => 2.0 * length.ln()) }
+
 // Reflects the rows so that the longest lies in the first column, the next in the first two, and so
 // on, which leaves F F' as it was. Otherwise one huge row would make all the columns look parallel.
 simd fn separate_scales(edit factor: Square) fails Problem {

@@ -60,6 +60,19 @@ pub fn Square.transposed(self) -> Square {
   flipped
 }
 
+// Returns the whole symmetric matrix, given its lower triangle.
+pub fn Square.mirrored(take self) -> Square {
+  for column in 0..@size {
+    for row in 0..column { @set(row, column, @get(column, row)) }
+  }
+
+  self
+}
+
+pub inline fn Square.copy_column_to_row(edit self, index: Int) {
+  for other in 0..@size { @set(index, other, @get(other, index)) }
+}
+
 // Returns the lower triangle of the sum of `weights[k]` c c', over each column c. If the columns
 // are eigenvectors, that's the matrix which has the weights as its eigenvalues.
 pub simd fn Square.outer_sum(self, weights: [F64]) -> Square {

@@ -63,3 +63,8 @@ pub fn scaled_gap(actual: Rows, expected: Rows) -> F64 {
 
   gaps.sum(row => row.sum(gap => gap * gap)).sqrt()
 }
+
+// Returns the root of the sum of the squared differences between the entries.
+pub fn gap(a: Rows, b: Rows) -> F64 {
+  rows_by(a.size, (i, j) => a[i][j] - b[i][j]).sum(row => row.sum(x => x * x)).sqrt()
+}

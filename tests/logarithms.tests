@@ -1,0 +1,41 @@
+import random
+import spd { Matrix, Symmetric }
+import ./samples { Rows, SmallSize, diagonal, gap, positive, product, rows_by, scaled_gap, tilted }
+
+test "the logarithm of the identity is zero, and back again" {
+  identity = Matrix(diagonal([1.0, 1.0, 1.0]))
+  expect identity.log().rows() == diagonal([0.0, 0.0, 0.0])
+  expect identity.log().exp() == identity
+}
+
+test "the exponential of a swap is made of cosh and sinh" {
+  expected: Rows = [[F64(2).cosh(), F64(2).sinh()], [F64(2).sinh(), F64(2).cosh()]]
+  expect scaled_gap(Symmetric([[0.0, 2.0], [2.0, 0.0]]).exp().rows(), expected) < 1e-14
+  expect gap(Matrix(expected).log().rows(), [[0.0, 2.0], [2.0, 0.0]]) < 1e-13
+}
+
+test "an exponential that overflows, underflows or is too thin to stay positive fails" {
+  expect Symmetric([[each(710.0, -750.0)]]).exp() fails :out_of_range
+  expect Symmetric([[0.0, 30.0], [30.0, 0.0]]).exp() fails :out_of_range
+  expect Symmetric([[1e308, 1e308], [1e308, 1e308]]).exp() fails :out_of_range
+}
+
+test "the exponential agrees with its power series" (seed: u32, size: SmallSize) {
+  var rng = random.new(seed)
+  values = List.filled_by(size, _ => F64(rng.between(-2, 2)))  // Often equal, and often 0.
+  rows = tilted(edit rng, values)
+  var term = diagonal(List.filled(size, 1.0)), series = copy term
+  for k in 1..30 {
+    next = product(term, rows)
+    term = rows_by(size, (i, j) => next[i][j] / F64(k))
+    series = rows_by(size, (i, j) => series[i][j] + term[i][j])
+  }
+
+  expect scaled_gap(Symmetric(rows).exp().rows(), series) < 1e-13
+}
+
+test "the exponential undoes the logarithm" (seed: u32, size: SmallSize) {
+  var rng = random.new(seed)
+  rows = positive(edit rng, size, each(2.0, 12.0))
+  expect scaled_gap(Matrix(rows).log().exp().rows(), rows) < 1e-12
+}
