@@ -5,6 +5,7 @@ pub type Problem =
   | not_finite(Position)
   | not_symmetric(Position)
   | not_positive
+  | different_sizes
   | bad_exponent
   | out_of_range
   | no_convergence
@@ -20,6 +21,7 @@ Problem is Shown {
       :not_symmetric(at) =>
         "the entry at row {at.row}, column {at.column} differs from its mirror image"
       :not_positive => "the matrix isn't positive definite, or is too close to singular to tell"
+      :different_sizes => "the matrices must all be the same size"
       :bad_exponent => "an exponent must be finite, and a root's degree must be at least 1"
       :out_of_range => "the work needs a matrix that's too large, small or thin for 64-bit floats"
       :no_convergence => "the iteration didn't settle on an answer"

@@ -3,10 +3,11 @@
 
 pub module
 
-part symmetric, matrix, powers
+part symmetric, matrix, powers, distance
 
 import ./numerics/cholesky
 import ./numerics/eigen { Spectrum }
+import ./numerics/pair { Pair }
 import ./numerics/singular { Ellipsoid }
 import ./numerics/square { Square }
 import ./problem

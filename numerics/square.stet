@@ -95,6 +95,23 @@ pub fn Square.times_transpose(self) -> Square { @outer_sum(List.filled(@size, 1.
 // The sum of the products of the two matrices' entries.
 pub fn Square.dot(self, other: Square) -> F64 { math.dot(@entries, other.entries) }
 
+// The root of the sum of the squared entries, with no overflow or underflow on the way.
+pub fn Square.norm(take self) -> F64 {
+  exponent = @largest_exponent()
+  @shift_exponents(-exponent)
+  @dot(self).sqrt().ldexp(exponent)
+}
+
+// Adds a multiple of another matrix.
+pub fn Square.add(edit self, other: Square, times: F64) {
+  add_multiple(edit @entries, other.entries, times)
+}
+
+pub fn Square.minus(take self, other: Square) -> Square {
+  @add(other, -1.0)
+  self
+}
+
 // Adds a multiple of one column to another, from `first_row` down.
 pub inline fn Square.add_column(edit self, target: Int, source: Int, times: F64, first_row: Int) {
   @edit_columns(target, source, (edit to, edit from) => {

@@ -1,0 +1,35 @@
+// Two positive definite matrices, A and B, seen in the coordinates that make A the identity and B
+// diagonal. All of the affine-invariant geometry is simple there.
+
+import ../problem { Problem }
+import ./cholesky
+import ./singular { Ellipsoid }
+import ./square { Square }
+
+pub type Pair {
+  // Row i of the work is row `order[i]` of the matrices.
+  order: List<Int>,
+  factor_of_a: Square,
+  // B, in the coordinates that A's factor makes.
+  ellipsoid: Ellipsoid,
+}
+
+// Takes the lower triangles of two matrices that have passed the positivity check.
+pub fn Pair.of(a: Square, b: Square) -> Pair fails Problem {
+  require a.size == b.size
+
+  // Solving with A's factor adds each row to those below it. With the rows where B is relatively
+  // smallest on top, a large row never swamps a small one.
+  var order = List.filled_by(a.size, i => i)
+  order.sort_by(i => b.get(i, i).frexp().1 - a.get(i, i).frexp().1)
+  factor_of_a = cholesky.factor(reordered(a, order))
+  ellipsoid = Ellipsoid.of(cholesky.solve(factor_of_a, cholesky.factor(reordered(b, order))))
+  Pair { order, factor_of_a, ellipsoid }
+}
+
+// The logarithms of the eigenvalues of B over A.
+pub fn Pair.log_ratios(self) -> List<F64> { @ellipsoid.log_eigenvalues() }
+
+fn reordered(lower: Square, order: [Int]) -> Square {
+  Square.lower(lower.size, (i, j) => lower.get(max(order[i], order[j]), min(order[i], order[j])))
+}
