@@ -40,3 +40,8 @@ fn Matrix.log_factor(self) -> Square {
   for i in 0..point.size { point.set(i, i, point.get(i, i).ln()) }
   point
 }
+
+fn Matrix.of_log_factor(take point: Square) -> Matrix fails Problem {
+  for i in 0..point.size { point.set(i, i, point.get(i, i).exp()) }
+  Matrix.of_computed(point.times_transpose())
+}

@@ -7,8 +7,10 @@ pub type Problem =
   | not_positive
   | different_sizes
   | bad_exponent
+  | bad_fraction
   | out_of_range
   | no_convergence
+  | determinant_drifted
 
 pub data Position { row: Int, column: Int }
 
@@ -23,8 +25,10 @@ Problem is Shown {
       :not_positive => "the matrix isn't positive definite, or is too close to singular to tell"
       :different_sizes => "the matrices must all be the same size"
       :bad_exponent => "an exponent must be finite, and a root's degree must be at least 1"
+      :bad_fraction => "a fraction of a path must be from 0 to 1"
       :out_of_range => "the work needs a matrix that's too large, small or thin for 64-bit floats"
       :no_convergence => "the iteration didn't settle on an answer"
+      :determinant_drifted => "rounding took the blend's determinant outside those of its inputs"
     }
   }
 }

@@ -3,7 +3,7 @@
 
 pub module
 
-part symmetric, matrix, powers, distance
+part symmetric, matrix, powers, distance, paths
 
 import ./numerics/cholesky
 import ./numerics/eigen { Spectrum }

@@ -30,6 +30,22 @@ pub fn Pair.of(a: Square, b: Square) -> Pair fails Problem {
 // The logarithms of the eigenvalues of B over A.
 pub fn Pair.log_ratios(self) -> List<F64> { @ellipsoid.log_eigenvalues() }
 
+// Returns a factor F of the matrix F F' that's a fraction of the way from A to B.
+pub fn Pair.factor_at(self, fraction: F64) -> Square {
+  @basis().with_scaled_columns(k => @ellipsoid.lengths[k].pow(fraction))
+}
+
+// Returns the factor of A whose columns only have to be stretched to make it a factor of B.
+pub fn Pair.basis(self) -> Square {
+  in_work_order = @factor_of_a.times(@ellipsoid.axes)
+  var basis = Square.zero(in_work_order.size)
+  for column in 0..basis.size {
+    for i, row in @order { basis.set(row, column, in_work_order.get(i, column)) }
+  }
+
+  basis
+}
+
 fn reordered(lower: Square, order: [Int]) -> Square {
   Square.lower(lower.size, (i, j) => lower.get(max(order[i], order[j]), min(order[i], order[j])))
 }

@@ -112,6 +112,35 @@ pub fn Square.minus(take self, other: Square) -> Square {
   self
 }
 
+// Returns the point that's a fraction of the way along the straight line to `other`.
+pub fn Square.towards(self, other: Square, fraction: F64) -> Square {
+  var point = Square.zero(@size)
+  point.add(self, 1.0 - fraction)
+  point.add(other, fraction)
+  point
+}
+
+pub simd fn Square.times(self, other: Square) -> Square {
+  var product = Square.zero(@size)
+  for column in 0..@size {
+    for k, times in other.column(column) {
+      add_multiple(edit product.column(column), @column(k), times)
+    }
+  }
+
+  product
+}
+
+// Multiplies column k by `scale(k)`.
+pub fn Square.with_scaled_columns(take self, scale: fn(Int) -> F64) -> Square {
+  for k in 0..@size {
+    times = scale(k)
+    for edit entry in @column(k) { entry *= times }
+  }
+
+  self
+}
+
 // Adds a multiple of one column to another, from `first_row` down.
 pub inline fn Square.add_column(edit self, target: Int, source: Int, times: F64, first_row: Int) {
   @edit_columns(target, source, (edit to, edit from) => {
