@@ -8,6 +8,10 @@ pub type Problem =
   | different_sizes
   | bad_exponent
   | bad_fraction
+  | no_matrices
+  | wrong_weight_count
+  | bad_weight(Int)
+  | no_positive_weight
   | out_of_range
   | no_convergence
   | determinant_drifted
@@ -26,6 +30,10 @@ Problem is Shown {
       :different_sizes => "the matrices must all be the same size"
       :bad_exponent => "an exponent must be finite, and a root's degree must be at least 1"
       :bad_fraction => "a fraction of a path must be from 0 to 1"
+      :no_matrices => "a mean needs at least one matrix"
+      :wrong_weight_count => "there must be one weight for each matrix"
+      :bad_weight(i) => "weight {i} is negative or isn't finite"
+      :no_positive_weight => "at least one weight must be above 0"
       :out_of_range => "the work needs a matrix that's too large, small or thin for 64-bit floats"
       :no_convergence => "the iteration didn't settle on an answer"
       :determinant_drifted => "rounding took the blend's determinant outside those of its inputs"

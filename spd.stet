@@ -3,10 +3,12 @@
 
 pub module
 
-part symmetric, matrix, powers, distance, paths
+part symmetric, matrix, powers, distance, paths, means
 
+import ./numerics/average
 import ./numerics/cholesky
 import ./numerics/eigen { Spectrum }
+import ./numerics/karcher
 import ./numerics/pair { Pair }
 import ./numerics/singular { Ellipsoid }
 import ./numerics/square { Square }

@@ -96,10 +96,9 @@ pub fn Square.times_transpose(self) -> Square { @outer_sum(List.filled(@size, 1.
 pub fn Square.dot(self, other: Square) -> F64 { math.dot(@entries, other.entries) }
 
 // The root of the sum of the squared entries, with no overflow or underflow on the way.
-pub fn Square.norm(take self) -> F64 {
+pub fn Square.norm(self) -> F64 {
   exponent = @largest_exponent()
-  @shift_exponents(-exponent)
-  @dot(self).sqrt().ldexp(exponent)
+  math.sum_of(@entries, entry => entry.ldexp(-exponent).powi(2)).sqrt().ldexp(exponent)
 }
 
 // Adds a multiple of another matrix.
