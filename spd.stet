@@ -3,7 +3,7 @@
 
 pub module
 
-part symmetric, matrix, powers, distance, paths, means
+part symmetric, matrix, powers, distance, paths, means, order
 
 import ./numerics/average
 import ./numerics/cholesky

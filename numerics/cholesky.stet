@@ -15,6 +15,19 @@ pub fn margin(size: Size) -> F64 { F64(size + 1) * F64(size + 1) * F64.epsilon()
 // of rounding, so this one has to finish with the margin taken off the diagonal.
 pub fn is_positive(lower: Square) -> Bool { factor_shrunk(lower, margin(lower.size)) is not none }
 
+// Whether a - b is nowhere negative, where a has passed the check. This errs the other way, by
+// adding the margin, so that an exact tie can't be lost to rounding.
+pub fn is_at_least(a: Square, b: Square) -> Bool {
+  scales = balancing_scales(a)
+  var difference = scaled(a, scales)
+  for i in 0..a.size {
+    difference.set(i, i, difference.get(i, i) * (1.0 + margin(a.size)))
+  }
+
+  difference.add(scaled(b, scales), -1.0)
+  factor_shrunk(difference, 0.0) is not none
+}
+
 // Returns the lower triangular L for which L L' is the matrix, which has passed the check.
 pub fn factor(lower: Square) -> Square {
   factor_shrunk(lower, 0.0) else panic("the positivity check leaves room for any rounding")
@@ -22,15 +35,18 @@ pub fn factor(lower: Square) -> Square {
 
 // Returns, for each row, a power of two that brings its diagonal entry near 1 when both the row and
 // the column are multiplied by it. That changes no digits, and keeps the work clear of overflow.
-pub fn balancing_scales(lower: Square) -> List<F64> {
+fn balancing_scales(lower: Square) -> List<F64> {
   List.filled_by(lower.size, i => F64(1).ldexp(-lower.get(i, i).frexp().1.floor_div(2)))
+}
+
+fn scaled(lower: Square, scales: [F64]) -> Square {
+  Square.lower(lower.size, (row, column) => lower.get(row, column) * scales[row] * scales[column])
 }
 
 simd fn factor_shrunk(lower: Square, shrink: F64) -> Square? {
   size = lower.size
   scales = balancing_scales(lower)
-  var work =
-    Square.lower(size, (row, column) => lower.get(row, column) * scales[row] * scales[column])
+  var work = scaled(lower, scales)
 
   for column in 0..size {
     work.set(column, column, work.get(column, column) * (1.0 - shrink))

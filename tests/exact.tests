@@ -42,6 +42,14 @@ pub fn is_positive(rows: List<List<F64>>) -> Bool {
   positive_determinant(in_whole_numbers([rows])[0]) is not none
 }
 
+// Whether a - b is positive definite.
+pub fn exceeds(a: List<List<F64>>, b: List<List<F64>>) -> Bool {
+  whole = in_whole_numbers([a, b])
+  difference =
+    List.filled_by(a.size, i => List.filled_by(a.size, j => whole[0][i][j].sub(whole[1][i][j])))
+  positive_determinant(difference) is not none
+}
+
 // Only the last step rounds, which takes the logarithm of the exact determinant's leading bits.
 pub fn log_determinant(rows: List<List<F64>>) -> F64 {
   whole = positive_determinant(in_whole_numbers([rows])[0]) else panic("the matrix is positive")
