@@ -12,6 +12,7 @@ pub type Problem =
   | wrong_weight_count
   | bad_weight(Int)
   | no_positive_weight
+  | bad_floor
   | out_of_range
   | no_convergence
   | determinant_drifted
@@ -25,7 +26,7 @@ Problem is Shown {
       :not_square => "each row must have as many entries as there are rows"
       :not_finite(at) => "the entry at row {at.row}, column {at.column} isn't finite"
       :not_symmetric(at) =>
-        "the entry at row {at.row}, column {at.column} differs from its mirror image"
+        "the entry at row {at.row}, column {at.column} differs from its mirror image (see `repair`)"
       :not_positive => "the matrix isn't positive definite, or is too close to singular to tell"
       :different_sizes => "the matrices must all be the same size"
       :bad_exponent => "an exponent must be finite, and a root's degree must be at least 1"
@@ -34,6 +35,7 @@ Problem is Shown {
       :wrong_weight_count => "there must be one weight for each matrix"
       :bad_weight(i) => "weight {i} is negative or isn't finite"
       :no_positive_weight => "at least one weight must be above 0"
+      :bad_floor => "a floor must be finite and above 0"
       :out_of_range => "the work needs a matrix that's too large, small or thin for 64-bit floats"
       :no_convergence => "the iteration didn't settle on an answer"
       :determinant_drifted => "rounding took the blend's determinant outside those of its inputs"

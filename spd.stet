@@ -3,7 +3,7 @@
 
 pub module
 
-part symmetric, matrix, powers, distance, paths, means, order
+part symmetric, matrix, powers, distance, paths, means, order, repair
 
 import ./numerics/average
 import ./numerics/cholesky

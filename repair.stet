@@ -1,0 +1,48 @@
+part of spd
+
+// Returns the nearest symmetric matrix that has no eigenvalue below `floor`. The rows may be
+// lopsided, singular or indefinite. If they already meet the floor, they come back untouched.
+pub fn repair(rows: [List<F64>], floor: F64) -> Matrix fails Problem {
+  claim if Symmetric(rows) returns given and is_floor(floor) and given.meets_floor(floor) {
+    succeeds and identical(result.symmetric, given)
+  }
+
+  claim if succeeds { result.symmetric.meets_floor(floor) }
+
+  if not is_floor(floor) { fail :bad_floor }
+  symmetric = Symmetric(rows) catch :not_symmetric(_) { average_of_sides(rows) }
+  if symmetric.meets_floor(floor) { return Matrix.of(symmetric) }
+  repaired = Matrix.of_computed(raised_to_floor(symmetric.lower, floor))
+  if not repaired.symmetric.meets_floor(floor) { fail :out_of_range }
+  repaired
+}
+
+fn is_floor(floor: F64) -> Bool { floor > 0.0 and floor.is_finite() }
+
+// Whether it passes the positivity check, and no eigenvalue is below the floor beyond rounding.
+fn Symmetric.meets_floor(self, floor: F64) -> Bool {
+  @is_positive() and cholesky.is_at_least(@lower, Square.diagonal(List.filled(@size(), floor)))
+}
+
+fn average_of_sides(rows: [List<F64>]) -> Symmetric {
+  lower = Square.lower(rows.size, (row, column) => {
+    below = rows[row][column]
+    above = rows[column][row]
+    if below == above { below } else { 0.5 * below + 0.5 * above }
+  })
+
+  Symmetric { lower }
+}
+
+// Rebuilds the matrix from the floor and what each eigenvalue has above it. Adding the shortfalls
+// to the matrix instead would lose the floor when it cancelled a large negative eigenvalue.
+fn raised_to_floor(lower: Square, floor: F64) -> Square fails Problem {
+  spectrum = Spectrum.of(lower)
+  var raised = spectrum.axes.outer_sum(spectrum.values.map(value => max(value - floor, 0.0)))
+
+  // The headroom keeps rounding from taking the result back under the floor. It also gets it
+  // through the positivity check, if the floor is too small to show beside the diagonal.
+  headroom = 1.0 + 2.0 * cholesky.margin(lower.size)
+  for i in 0..lower.size { raised.set(i, i, (raised.get(i, i) + floor) * headroom) }
+  raised
+}

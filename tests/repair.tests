@@ -1,0 +1,82 @@
+import random
+import spd { Position, repair }
+import ./exact
+import ./samples {
+  Rows, SmallSize, diagonal, gap, in_mixed_units, product, rows_by, scaled_gap, spread, tilted,
+}
+
+test "a negative eigenvalue is raised to the floor, and the other is kept" {
+  expect gap(repair([[1.0, 2.0], [2.0, 1.0]], 1.0).rows(), [[2.0, 1.0], [1.0, 2.0]]) < 1e-13
+}
+
+test "sides that disagree are averaged" {
+  expect repair([[2.0, 0.25], [0.75, 2.0]], 1.0).rows() == [[2.0, 0.5], [0.5, 2.0]]
+}
+
+test "a matrix just under the floor is raised" {
+  expect repair([[2.0, 1.0], [1.0, 2.0]], 1.0000000000001).get(0, 1) < 1.0
+}
+
+test "a matrix with nothing above the floor becomes the floor" {
+  rows = diagonal([each(0.0, -1e20, -1e308, 0.1), 0.0])
+  expect gap(repair(rows, 0.5).rows(), diagonal([0.5, 0.5])) < 1e-14
+}
+
+test "a singular matrix becomes valid, even if the floor is too small to show" {
+  rows: Rows = [[1.0, 1.0], [1.0, 1.0]]
+  expect gap(repair(rows, 1e-300).rows(), rows) < 1e-13
+}
+
+test "repairing a tiny block isn't swamped by a huge row" {
+  repaired = repair([[1e20, 1e-5, 1e-5], [1e-5, 1e-12, 2e-12], [1e-5, 2e-12, 1e-12]], 1e-12)
+  expected: Rows = [[1e20, 1e-5, 1e-5], [1e-5, 2e-12, 1e-12], [1e-5, 1e-12, 2e-12]]
+  expect scaled_gap(repaired.rows(), expected) < 1e-13
+}
+
+test "what can't be repaired is refused" {
+  expect repair([[1.0]], each(0.0, -1.0, F64.nan(), F64.infinity())) fails :bad_floor
+  expect repair([], 1.0) fails :empty
+  expect repair([[1.0, 2.0]], 1.0) fails :not_square
+  expect repair([[1.0, 2.0], [3.0, F64.nan()]], 1.0) fails :not_finite(Position {
+    row: 1,
+    column: 1,
+  })
+
+  expect repair([[1.7e308, 1.79e308], [1.79e308, 1.7e308]], 1e308) fails :out_of_range
+}
+
+test "a matrix that exactly touches the floor is untouched" (seed: u32, size: SmallSize) {
+  var rng = random.new(seed)
+
+  // Whole numbers keep this exact, and the column of zeros leaves one direction at the floor.
+  factor = rows_by(size, (_, j) => if j == 0 { 0.0 } else { F64(rng.between(-1000, 1000)) })
+  excess = product(factor, rows_by(size, (i, j) => factor[j][i]))
+  rows = rows_by(size, (i, j) => excess[i][j] + if i == j { 3.0 } else { 0.0 })
+  expect repair(rows, 3.0).rows() == rows
+}
+
+test "repair only moves the eigenvalues that are under the floor" (seed: u32, size: SmallSize) {
+  var rng = random.new(seed)
+  values = List.filled_by(size, _ => rng.normal())
+  rows = tilted(edit rng, values)
+
+  // No matrix that meets the floor is nearer than this, and only one is this near.
+  shortfall = values.sum(value => max(0.1 - value, 0.0).powi(2)).sqrt()
+  repaired = repair(rows, 0.1)
+  expect gap(repaired.rows(), rows).is_near(shortfall, 1e-12)
+  expect repaired.axes()[0].value >= 0.1
+}
+
+test "what repair changes is exactly above the floor, and then stays as it is" (
+  seed: u32,
+  size: SmallSize,
+) {
+  var rng = random.new(seed), values = spread(edit rng, size, 6.0)
+  values[0] = -values[0]
+  indefinite = tilted(edit rng, values)
+  rows = in_mixed_units(edit rng, indefinite, each(0.0, 100.0))
+  floor = each(1e-200, 1e-12, 1.0)
+  repaired = repair(rows, floor)
+  expect exact.exceeds(repaired.rows(), diagonal(List.filled(size, floor)))
+  expect repair(repaired.rows(), floor) == repaired
+}
