@@ -12,8 +12,10 @@ pub data Spectrum { axes: Square, values: List<F64> }
 // eigenvalue to be larger than any entry.
 const top_exponent = 990
 
-// Takes the lower triangle of a matrix whose entries are finite.
-pub simd fn Spectrum.of(lower: Square) -> Spectrum fails Problem {
+// Takes the lower triangle of a matrix whose entries are finite. An entry is treated as 0 once
+// it's less than `tolerance` times the diagonal entries in its row and column.
+pub simd fn Spectrum.of(lower: Square, tolerance: F64 = 0.5 * F64.epsilon()) -> Spectrum
+    fails Problem {
   size = lower.size
   shift = top_exponent - lower.largest_exponent()
   var work = lower.mirrored(), axes = Square.identity(size)
@@ -23,7 +25,7 @@ pub simd fn Spectrum.of(lower: Square) -> Spectrum fails Problem {
     var is_settled = true
     for p in 0..size {
       for q in p + 1..size {
-        if clear_coupling(edit work, edit axes, p, q) { is_settled = false }
+        if clear_coupling(edit work, edit axes, p, q, tolerance) { is_settled = false }
       }
 
       work.copy_column_to_row(p)
@@ -39,13 +41,17 @@ pub simd fn Spectrum.of(lower: Square) -> Spectrum fails Problem {
 
 // Rotates so that the entry at (q, p) becomes 0, or returns false if it's too small to matter. Row
 // p is neither read nor kept up to date, so the caller restores it when it has finished with p.
-inline fn clear_coupling(edit work: Square, edit axes: Square, p: Int, q: Int) -> Bool {
+inline fn clear_coupling(
+  edit work: Square,
+  edit axes: Square,
+  p: Int,
+  q: Int,
+  tolerance: F64,
+) -> Bool {
   first = work.get(p, p)
   second = work.get(q, q)
   coupling = work.get(q, p)
-  if coupling.abs() <= 0.5 * F64.epsilon() * first.abs().sqrt() * second.abs().sqrt() {
-    return false
-  }
+  if coupling.abs() <= tolerance * first.abs().sqrt() * second.abs().sqrt() { return false }
 
   rotation = Rotation.clearing(first, second, coupling)
   axes.edit_columns(p, q, (edit a, edit b) => rotation.apply(edit a, edit b))

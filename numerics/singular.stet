@@ -76,7 +76,6 @@ simd fn separate_scales(edit factor: Square) fails Problem {
 
 simd fn make_columns_perpendicular(edit factor: Square) fails Problem {
   size = factor.size
-  tolerance = F64(size).sqrt() * F64.epsilon()
   var squares = List.filled(size, 0.0)
   for _ in 0..max_sweeps {
     for k in 0..size { squares[k] = squared_length(factor.column(k)) }
@@ -85,7 +84,10 @@ simd fn make_columns_perpendicular(edit factor: Square) fails Problem {
     for p in 0..size {
       for q in p + 1..size {
         overlap = math.dot(factor.column(p), factor.column(q))
-        if overlap.abs() <= tolerance * squares[p].sqrt() * squares[q].sqrt() { continue }
+        if is_negligible(overlap, factor.column(p), factor.column(q), squares[p], squares[q]) {
+          continue
+        }
+
         is_settled = false
         rotation = Rotation.clearing(squares[p], squares[q], overlap)
         factor.edit_columns(
@@ -102,6 +104,21 @@ simd fn make_columns_perpendicular(edit factor: Square) fails Problem {
   }
 
   fail :no_convergence
+}
+
+// Being perpendicular to within rounding isn't enough. Between a long column and a short one, a far
+// smaller overlap can carry the correlation of a huge row with a tiny one.
+inline fn is_negligible(overlap: F64, a: [F64], b: [F64], a_square: F64, b_square: F64) -> Bool {
+  tolerance = 2.0 * F64(a.size).sqrt() * F64.epsilon()
+  amount = overlap.abs()
+  if amount > tolerance * a_square.sqrt() * b_square.sqrt() { return false }
+
+  is_harmless = amount <= tolerance * min(a_square, b_square)
+  would_angle_underflow = amount <= F64.smallest_normal() * max(a_square, b_square)
+  if is_harmless or would_angle_underflow { return true }
+
+  // What's left of larger terms that canceled is only their rounding.
+  amount <= tolerance * math.sum_of_pairs(a, b, (x, y) => (x * y).abs())
 }
 
 // Measures the column afresh if the change would cancel most of the square's digits.

@@ -1,6 +1,8 @@
 import random
 import spd { Matrix, Symmetric }
-import ./samples { Rows, SmallSize, diagonal, gap, positive, product, rows_by, scaled_gap, tilted }
+import ./samples {
+  Rows, SmallSize, diagonal, gap, in_mixed_units, positive, product, rows_by, scaled_gap, tilted,
+}
 
 test "the logarithm of the identity is zero, and back again" {
   identity = Matrix(diagonal([1.0, 1.0, 1.0]))
@@ -38,4 +40,16 @@ test "the exponential undoes the logarithm" (seed: u32, size: SmallSize) {
   var rng = random.new(seed)
   rows = positive(edit rng, size, each(2.0, 12.0))
   expect scaled_gap(Matrix(rows).log().exp().rows(), rows) < 1e-12
+}
+
+test "a correlation between a huge row and a tiny one survives the logarithm" {
+  rows: Rows = [[1e-40, 0.5], [0.5, 1e40]]
+  expect scaled_gap(Matrix(rows).log().exp().rows(), rows) < 1e-13
+}
+
+test "the exponential undoes the logarithm, whatever the units" (seed: u32, size: SmallSize) {
+  var rng = random.new(seed)
+  round = positive(edit rng, size, 2.0)
+  rows = in_mixed_units(edit rng, round, each(20.0, 100.0))
+  expect scaled_gap(Matrix(rows).log().exp().rows(), rows) < 1e-11
 }
