@@ -18,7 +18,12 @@ pub simd fn Spectrum.of(lower: Square, tolerance: F64 = 0.5 * F64.epsilon()) -> 
     fails Problem {
   size = lower.size
   shift = top_exponent - lower.largest_exponent()
-  var work = lower.mirrored(), axes = Square.identity(size)
+
+  // Writing along a row is ten times slower if the size is a large power of two, since the entries
+  // then compete for one place in the cache. A spare row and column of zeros keeps the size odd.
+  padded =
+    Square.lower(size | 1, (row, column) => if row < size { lower.get(row, column) } else { 0.0 })
+  var work = padded.mirrored(), axes = Square.identity(size)
   work.shift_exponents(shift)
 
   for _ in 0..max_sweeps {
