@@ -6,3 +6,9 @@ test "a path that strays from its ends' determinants is refused" {
   broken = Geodesic { ..honest, route: path(stray, stray).route }
   expect broken.at(0.5) fails :determinant_drifted
 }
+
+test "a mean is only held to the determinants of the matrices that have weight" {
+  matrices = [Matrix([[1.0]]), Matrix([[2.0]]), Matrix([[9.0]])]
+  expect is_among(Matrix([[each(1.0, 1.5, 2.0)]]), matrices, [1.0, 1.0, 0.0])
+  expect not is_among(Matrix([[each(0.9999999999, 2.0000000001)]]), matrices, [1.0, 1.0, 0.0])
+}

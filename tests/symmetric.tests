@@ -26,3 +26,8 @@ test "sides that differ in the last bit are refused" {
     column: 0,
   })
 }
+
+test "a refusal says where the trouble is" {
+  message = "{Symmetric([[1.0, F64.nan()], [0.0, 1.0]])}" catch problem { "{problem}" }
+  expect message == "the entry at row 0, column 1 isn't finite"
+}

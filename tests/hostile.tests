@@ -1,0 +1,53 @@
+// With entries from anywhere among the floats, a call may fail, but may not panic or return a
+// matrix that exact arithmetic would refuse.
+
+import spd { Matrix, Method, Symmetric }
+import ./exact
+import ./samples { Rows, rows_by }
+
+const variances = [5e-324, 1e-310, 1e-300, 1e-20, 1.0, 3.0, 1e20, 1e300, 1.7e308]
+const correlations = [0.0, 1e-300, 1e-17, 0.3, -0.5, 0.999999, -0.99999999999999]
+
+type Variance = Int where 0 <= it < 9
+type Correlation = Int where 0 <= it < 7
+data Shape { variances: [Variance; 3], correlations: [Correlation; 2] }
+
+// Each row is correlated with the next, which keeps most shapes positive definite.
+fn Shape.rows(self) -> Rows {
+  rows_by(3, (i, j) => {
+    (low, high) = (min(i, j), max(i, j))
+    correlation = List.filled_by(high - low, k => correlations[@correlations[low + k]])
+    var entry = variances[@variances[low]].sqrt() * variances[@variances[high]].sqrt()
+    for factor in correlation { entry *= factor }
+    entry
+  })
+}
+
+fn expect_valid(work: fn() -> Matrix fails spd.Problem) {
+  rows = work().rows() catch _ { return }
+  expect rows == rows_by(rows.size, (i, j) => rows[j][i])
+  expect exact.is_positive(rows)
+}
+
+test "whatever is made from one extreme matrix is valid" (shape: Shape, number: F64) {
+  rows = shape.rows()
+  expect_valid(() => Matrix(rows))
+  expect_valid(() => Matrix(rows).sqrt())
+  expect_valid(() => Matrix(rows).inverse())
+  expect_valid(() => Matrix(rows).power(number))
+  expect_valid(() => Matrix(rows).log().exp())
+}
+
+test "whatever is blended from extreme matrices is valid" (shapes: [Shape; 3], method: Method) {
+  matrices = shapes.map(shape => Matrix(shape.rows()) catch _ {
+    Matrix(rows_by(3, (i, j) => F64(Int(i == j))))
+  })
+
+  expect_valid(() => spd.blend(matrices[0], matrices[1], 0.3, method))
+  expect_valid(() => spd.weighted_mean(matrices, [1.0, 1e-20, 2.0], method))
+}
+
+test "whatever is made from arbitrary entries is valid" (entries: [[F64; 3]; 3], floor: F64) {
+  expect_valid(() => spd.repair(rows_by(3, (i, j) => entries[i][j]), floor.abs()))
+  expect_valid(() => Symmetric(rows_by(3, (i, j) => entries[max(i, j)][min(i, j)])).exp())
+}
