@@ -12,3 +12,11 @@
 4. A blend never swells or collapses: its determinant stays between those of its inputs, within rounding.
 5. Repair leaves my matrix untouched if it already meets the floor, and anything that it changes then meets the floor.
 6. If I'm told that one matrix is larger than another, there's no direction in which it isn't.
+
+## Other rules
+- A fraction outside 0 to 1 is refused, so a path can't be extended past its ends.
+- Weights must be finite and not negative, and one must be above 0. A matrix with weight 0 has no effect, but must still be the right size. If only one has weight, it's the mean, untouched.
+- A floor must be finite and above 0.
+- Repair averages mirrored entries that differ, however much they differ. It refuses entries that aren't finite.
+- When repair raises eigenvalues, it also raises the diagonal by twice the positivity check's margin. So the result is truly above the floor, and repairing it again changes nothing.
+- A matrix has at least one row, and no largest size.
