@@ -31,6 +31,10 @@ fn main() {
     confirm("repair only enlarges", repaired.is_at_least(matrix))
   }
 
+  nearly_round = Matrix(rows_by((i, j) => F64(1e-7).powi((i - j).abs())))
+  drift = nearly_round.log().exp().log_determinant - nearly_round.log_determinant
+  confirm("exp doesn't inflate the determinant", drift.abs() < 2e-13)
+
   expected = matrices.sum(matrix => matrix.log_determinant) / 4.0
   for method in Method.all {
     center = spd.mean(matrices, method)
