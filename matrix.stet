@@ -15,7 +15,12 @@ pub type Matrix {
 // refuses one that rounding can't tell from those. The units of the rows make no difference.
 pub fn Symmetric.is_positive(self) -> Bool { cholesky.is_positive(@lower) }
 
-pub fn Matrix.new(rows: [List<F64>]) -> Matrix fails Problem { Matrix.of(Symmetric(rows)) }
+pub fn Matrix.new(rows: [List<F64>]) -> Matrix fails Problem {
+  claim succeeds == (is_well_formed(rows) and Symmetric(rows).is_positive())
+  claim if succeeds { has_entries(result.symmetric, rows) }
+
+  Matrix.of(Symmetric(rows))
+}
 
 pub fn Matrix.of(take symmetric: Symmetric) -> Matrix fails Problem {
   claim succeeds == (old symmetric).is_positive()
@@ -34,10 +39,16 @@ fn Matrix.of_computed(take lower: Square) -> Matrix fails Problem {
 }
 
 // The number of rows, which is also the number of columns.
-pub fn Matrix.size(self) -> Size { @symmetric.size() }
+pub fn Matrix.size(self) -> Size {
+  claim result == @symmetric.size()
+
+  @symmetric.size()
+}
 
 pub fn Matrix.get(self, row: Int, column: Int) -> F64 {
   require 0 <= row < @size(), 0 <= column < @size()
+
+  claim identical(result, @symmetric.get(row, column))
 
   @symmetric.get(row, column)
 }

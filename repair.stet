@@ -7,6 +7,14 @@ pub fn repair(rows: [List<F64>], floor: F64) -> Matrix fails Problem {
     succeeds and identical(result.symmetric, given)
   }
 
+  // The same again, from the caller's own rows.
+  claim if is_well_formed(rows)
+      and 0.0 < floor
+      and floor.is_finite()
+      and Symmetric(rows).meets_floor(floor) {
+    succeeds and has_entries(result.symmetric, rows)
+  }
+
   claim if succeeds { result.symmetric.meets_floor(floor) }
 
   if not is_floor(floor) { fail :bad_floor }

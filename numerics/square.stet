@@ -4,6 +4,7 @@
 import math
 
 pub type Square { pub readonly size: Size, entries: List<F64> }
+  claim @entries.size == @size * @size
 
 Square is Equal
 
@@ -15,9 +16,28 @@ pub fn Square.zero(size: Size) -> Square {
 
 // Makes the matrix whose entries are `entry(row, column)` on and below the diagonal, and 0 above.
 pub fn Square.lower(size: Size, entry: fn(Int, Int) -> F64) -> Square {
+  claim result.size == size
+  claim every j in 0..size {
+    every i in j..size { identical(result.get(i, j), entry(i, j)) }
+  }
+
   var built = Square.zero(size)
   for column in 0..size {
-    for row in column..size { built.set(row, column, entry(row, column)) }
+    invariant built.size == size
+    invariant every j in 0..column {
+      every i in j..size { identical(built.get(i, j), entry(i, j)) }
+    }
+
+    for row in column..size {
+      invariant built.size == size
+      invariant every j in 0..column {
+        every i in j..size { identical(built.get(i, j), entry(i, j)) }
+      }
+
+      invariant every i in column..row { identical(built.get(i, column), entry(i, column)) }
+
+      built.set(row, column, entry(row, column))
+    }
   }
 
   built

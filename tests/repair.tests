@@ -2,7 +2,8 @@ import random
 import spd { Position, repair }
 import ./exact
 import ./samples {
-  Rows, SmallSize, diagonal, gap, in_mixed_units, product, rows_by, scaled_gap, spread, tilted,
+  MediumSize, Rows, SmallSize, diagonal, gap, in_mixed_units, product, rows_by, scaled_gap, spread,
+  tilted,
 }
 
 test "a negative eigenvalue is raised to the floor, and the other is kept" {
@@ -53,6 +54,13 @@ test "a matrix that exactly touches the floor is untouched" (seed: u32, size: Sm
   excess = product(factor, rows_by(size, (i, j) => factor[j][i]))
   rows = rows_by(size, (i, j) => excess[i][j] + if i == j { 3.0 } else { 0.0 })
   expect repair(rows, 3.0).rows() == rows
+}
+
+test "no entry is too faint for repair to leave alone" (seed: u32, size: MediumSize) {
+  var rng = random.new(seed)
+  faint = spread(edit rng, size, 320.0).map(x => x * 1e-163)
+  rows = rows_by(size, (i, j) => if i == j { 2.0 } else { faint[max(i, j)] })
+  expect repair(rows, 1.0).rows() == rows
 }
 
 test "repair only moves the eigenvalues that are under the floor" (seed: u32, size: SmallSize) {

@@ -5,6 +5,7 @@ import random { Rng }
 
 pub type Rows = List<List<F64>>
 pub type SmallSize = Int where 1 <= it <= 6
+pub type MediumSize = Int where 7 <= it <= 20
 
 pub fn rows_by(size: Int, entry: fn(Int, Int) -> F64) -> Rows {
   List.filled_by(size, i => List.filled_by(size, j => entry(i, j)))
