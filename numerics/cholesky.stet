@@ -9,7 +9,11 @@ import ./square { Square, add_multiple }
 // (n + 1) u sqrt(a_ii a_jj), where u is half an epsilon (Higham, Accuracy and Stability of
 // Numerical Algorithms, section 10.1). Those errors add up to n (n + 1) u, and this is over twice
 // as much.
-pub fn margin(size: Size) -> F64 { F64(size + 1) * F64(size + 1) * F64.epsilon() }
+pub fn margin(size: Size) -> F64 {
+  claim result >= F64(size) * F64(size + 1) * F64.epsilon()
+
+  F64(size + 1) * F64(size + 1) * F64.epsilon()
+}
 
 // The positivity check. A plain factorization passes some singular and indefinite matrices by luck
 // of rounding, so this one has to finish with the margin taken off the diagonal.

@@ -1,7 +1,7 @@
 import random
 import spd { Matrix, Symmetric }
 import ./exact
-import ./samples { SmallSize, diagonal, in_mixed_units, positive, spread, tilted }
+import ./samples { MediumSize, SmallSize, diagonal, in_mixed_units, positive, spread, tilted }
 
 test "a matrix gives back the entries that it was made from" {
   matrix = Matrix([[2.0, -1.0], [-1.0, 3.0]])
@@ -45,6 +45,16 @@ test "near the boundary, the check only passes what's exactly positive" (
   values[0] = rng.normal() * each(0.0, 1e-16, 1e-15, 1e-13)
   borderline = tilted(edit rng, values)
   rows = in_mixed_units(edit rng, borderline, each(0.0, 100.0))
+  if Symmetric(rows).is_positive() { expect exact.is_positive(rows) }
+}
+
+test "near the boundary, the check only passes larger matrices that are exactly positive" (
+  seed: u32,
+  size: MediumSize,
+) {
+  var rng = random.new(seed), values = spread(edit rng, size, 2.0)
+  values[0] = rng.normal() * each(0.0, 1e-16, 1e-12)
+  rows = in_mixed_units(edit rng, tilted(edit rng, values), 2.0)
   if Symmetric(rows).is_positive() { expect exact.is_positive(rows) }
 }
 

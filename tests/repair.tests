@@ -75,6 +75,16 @@ test "repair only moves the eigenvalues that are under the floor" (seed: u32, si
   expect repaired.axes()[0].value >= 0.1
 }
 
+test "what repair changes in a larger matrix is exactly above the floor" (
+  seed: u32,
+  size: MediumSize,
+) {
+  var rng = random.new(seed)
+  rows = tilted(edit rng, List.filled_by(size, k => if k == 0 { -1.0 } else { rng.normal() }))
+  floor = each(1e-20, 0.5)
+  expect exact.exceeds(repair(rows, floor).rows(), diagonal(List.filled(size, floor)))
+}
+
 test "what repair changes is exactly above the floor, and then stays as it is" (
   seed: u32,
   size: SmallSize,
