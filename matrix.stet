@@ -10,6 +10,14 @@ pub type Matrix {
   factor: Square,
 }
   claim @symmetric.is_positive()
+  // The determinant rule forgives this error, so a large one would make that rule empty.
+  claim @log_determinant_error <= 0.5
+  // What's kept beside the entries was worked out from those entries.
+  claim identical(@factor, cholesky.factor(@symmetric.lower))
+  claim identical(
+    (@log_determinant, @log_determinant_error),
+    cholesky.log_determinant(@symmetric.lower, @factor),
+  )
 
 // The positivity check. It never passes a matrix that's singular or indefinite, and so it also
 // refuses one that rounding can't tell from those. The units of the rows make no difference.

@@ -80,3 +80,11 @@ spec fn has_determinant_between(blended: Matrix, a: Matrix, b: Matrix) -> Bool {
     and (highest_log_determinant(blended) >= lowest_log_determinant(a)
       or highest_log_determinant(blended) >= lowest_log_determinant(b))
 }
+
+// However thin two matrices are, "within rounding" never excuses more than a factor of e between
+// their determinants. That goes for the claims on means too.
+pub proof fn rounding_excuses_little(smaller: Matrix, larger: Matrix) {
+  require lowest_log_determinant(smaller) <= highest_log_determinant(larger)
+
+  claim smaller.log_determinant - 0.5 <= larger.log_determinant + 0.5
+}

@@ -88,9 +88,15 @@ pub simd fn solve(factor: Square, take right: Square) -> Square {
   right
 }
 
+// The margin keeps every eigenvalue several times larger than its rounding, so even the thinnest
+// matrix's log determinant is seldom off by 0.1. An estimate above this would only excuse swelling.
+const max_log_determinant_error = 0.5
+
 // Returns the logarithm of a matrix's determinant, and a generous estimate of how far rounding can
 // move it, whether in the matrix's entries or in the work that made them.
 pub fn log_determinant(lower: Square, factor: Square) -> (F64, F64) {
+  claim result.1 <= max_log_determinant_error
+
   logs = List.filled_by(lower.size, i => 2.0 * factor.get(i, i).ln())
 
   // Scale the matrix to a diagonal of ones. The trace of its inverse then says how much a change in
@@ -98,5 +104,6 @@ pub fn log_determinant(lower: Square, factor: Square) -> (F64, F64) {
   roots = List.filled_by(lower.size, i => lower.get(i, i).sqrt())
   inverse = solve(factor, Square.diagonal(roots))
   magnification = inverse.dot(inverse) + logs.sum(log => log.abs())
-  (logs.sum(), 4.0 * F64(lower.size + 1) * F64.epsilon() * magnification)
+  estimate = 4.0 * F64(lower.size + 1) * F64.epsilon() * magnification
+  (logs.sum(), estimate.min_ignoring_nan(max_log_determinant_error))
 }

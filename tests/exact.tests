@@ -58,6 +58,23 @@ pub fn log_determinant(rows: List<List<F64>>) -> F64 {
   fraction.ln() + F64(bits + (lowest_exponent([rows]) - 53) * rows.size) * F64(2).ln()
 }
 
+// The trace of the inverse, once the diagonal is scaled to ones. It's the size for a diagonal
+// matrix, and grows as a tilted one gets thinner.
+pub fn thinness(rows: List<List<F64>>) -> F64 {
+  whole = in_whole_numbers([rows])[0]
+  determinant = positive_determinant(whole) else panic("the matrix is positive")
+  List
+    .filled_by(rows.size, k => {
+      var others = copy whole
+      others.remove(k)
+      for edit row in others { row.remove(k) }
+      minor = positive_determinant(others) else panic("part of a positive matrix is positive")
+      minor.mul(whole[k][k]).divide_to_float(determinant) else F64.infinity()
+    })
+    .sum()
+}
+
+expect thinness([[2.0, 2.0], [2.0, 4.0]]) == 4.0
 expect log_determinant([[2.0, 1.0], [1.0, 3.0]]).is_near(F64(5).ln(), 1e-15)
 expect is_positive([[2.0, 1.0], [1.0, 0.5000000000000001]])
 expect not is_positive([[2.0, 1.0], [1.0, 0.5]])
