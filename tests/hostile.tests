@@ -1,26 +1,19 @@
 // With entries from anywhere among the floats, a call may fail, but may not panic or return a
-// matrix that exact arithmetic would refuse.
+// matrix that exact arithmetic would refuse. extremes.tests asks whether the answers are right.
 
 import spd { Matrix, Method, Symmetric }
 import ./exact
-import ./samples { Rows, rows_by }
-
-const variances = [5e-324, 1e-310, 1e-300, 1e-20, 1.0, 3.0, 1e20, 1e300, 1.7e308]
-const correlations = [0.0, 1e-300, 1e-17, 0.3, -0.5, 0.999999, -0.99999999999999]
+import ./samples { Rows, chained, extreme_correlations, extreme_variances, rows_by }
 
 type Variance = Int where 0 <= it < 9
 type Correlation = Int where 0 <= it < 7
 data Shape { variances: [Variance; 3], correlations: [Correlation; 2] }
 
-// Each row is correlated with the next, which keeps most shapes positive definite.
 fn Shape.rows(self) -> Rows {
-  rows_by(3, (i, j) => {
-    (low, high) = (min(i, j), max(i, j))
-    correlation = List.filled_by(high - low, k => correlations[@correlations[low + k]])
-    var entry = variances[@variances[low]].sqrt() * variances[@variances[high]].sqrt()
-    for factor in correlation { entry *= factor }
-    entry
-  })
+  chained(
+    @variances.map(k => extreme_variances[k]),
+    @correlations.map(k => extreme_correlations[k]),
+  )
 }
 
 fn expect_valid(work: fn() -> Matrix fails spd.Problem) {

@@ -1,6 +1,8 @@
-// The answers here were worked out from the textbook formulas by mpmath 1.3, to 60 digits.
+// The answers here were worked out from the textbook formulas by mpmath 1.3, to 60 digits. The
+// first two also check the model in precise.tests.
 
 import spd { Matrix, blend, distance, weighted_mean }
+import ./precise { Grid }
 import ./samples { Rows, gap, scaled_gap }
 
 const a: Rows = [[4.0, 1.0, -2.0], [1.0, 3.0, 0.5], [-2.0, 0.5, 6.0]]
@@ -16,6 +18,7 @@ test "a cube root" {
 
   actual = Matrix(a).root(3)
   expect scaled_gap(actual.rows(), expected) < 1e-13
+  expect scaled_gap(Grid.of(a).power(1.0 / 3.0).rows(), expected) < 1e-13
 }
 
 test "a logarithm" {
@@ -27,6 +30,7 @@ test "a logarithm" {
 
   actual = Matrix(c).log()
   expect gap(actual.rows(), expected) < 1e-13
+  expect gap(Grid.of(c).log().rows(), expected) < 1e-13
 }
 
 test "an accurate blend" {

@@ -54,6 +54,19 @@ pub fn in_mixed_units(edit rng: Rng, rows: Rows, digits: F64) -> Rows {
   transformed(rows, diagonal(spread(edit rng, rows.size, digits)))
 }
 
+pub const extreme_variances = [5e-324, 1e-310, 1e-300, 1e-20, 1.0, 3.0, 1e20, 1e300, 1.7e308]
+pub const extreme_correlations = [0.0, 1e-300, 1e-17, 0.3, -0.5, 0.999999, -0.99999999999999]
+
+// Each row is correlated with the next, which keeps most of these matrices positive definite.
+pub fn chained(variances: [F64], correlations: [F64]) -> Rows {
+  rows_by(variances.size, (i, j) => {
+    (low, high) = (min(i, j), max(i, j))
+    var entry = variances[low].sqrt() * variances[high].sqrt()
+    for factor in correlations[low..high] { entry *= factor }
+    entry
+  })
+}
+
 // Returns how far a matrix is from a positive definite one, with each entry's error measured
 // against the diagonal entries in its row and column. So a huge row can't hide the errors in a tiny
 // one.

@@ -1,0 +1,132 @@
+// With entries from anywhere among the floats, an answer has to agree with the precise model. A
+// call may only be refused if its inputs or its answer are near the limits of what floats can hold.
+
+import random { Rng }
+import spd { Matrix, Symmetric }
+import ./exact
+import ./precise { Grid }
+import ./samples {
+  Rows, chained, extreme_correlations, extreme_variances, gap, rows_by, scaled_gap, spread,
+}
+
+type TinySize = Int where 2 <= it <= 4
+
+// What's allowed for the logarithms of huge and tiny numbers, in the package and in the model.
+const base_tolerance = 1e-11
+
+// Half of these mix the very ends of the floats. The rest have variances that span up to 600 powers
+// of ten, and correlations that are strong, faint or 0.
+fn extreme(edit rng: Rng, size: Int) -> Matrix {
+  loop {
+    chain = if rng.chance(0.5) {
+      chained(picks(edit rng, extreme_variances, size), picks(edit rng, extreme_correlations, size))
+    } else {
+      digits = picks(edit rng, [40.0, 200.0, 400.0, 600.0], 1)[0]
+      choices = [1.8 * rng.float() - 0.9, rng.float(), F64(1e-60).pow(rng.float()), 0.0]
+      chained(spread(edit rng, size, digits), picks(edit rng, choices, size))
+    }
+
+    var order = List.filled_by(size, i => i)
+    rng.shuffle(edit order)
+    rows = rows_by(size, (i, j) => chain[order[i]][order[j]])
+    if Symmetric(rows).is_positive() { return Matrix(rows) }
+  }
+}
+
+fn picks(edit rng: Rng, choices: [F64], count: Int) -> List<F64> {
+  List.filled_by(count, _ => choices[rng.below(choices.size)])
+}
+
+fn variances(rows: Rows) -> List<F64> { List.filled_by(rows.size, i => rows[i][i]) }
+
+// How far a change in the last few digits of its entries can move a matrix.
+fn blur(rows: Rows) -> F64 { 16.0 * F64.epsilon() * exact.thinness(rows) }
+
+// The same for the gaps between the smallest floats, which an answer has to be rounded to.
+fn grain(rows: Rows) -> F64 { variances(rows).sum(variance => 4e-323 / variance) }
+
+// Whether the matrix isn't too thin, and its variances are within `digits` powers of ten of 1.
+fn is_roomy(rows: Rows, digits: F64) -> Bool {
+  variances(rows).all(variance => variance.log10().abs() < digits)
+    and exact.is_positive(rows)
+    and exact.thinness(rows) < 1e7
+}
+
+fn expect_right(
+  work: fn() -> Matrix fails spd.Problem,
+  expected: Rows,
+  tolerance: F64,
+  has_roomy_inputs: Bool,
+) {
+  actual = work().rows() catch _ {
+    expect not (has_roomy_inputs and is_roomy(expected, 300.0))
+    return
+  }
+
+  expect scaled_gap(actual, expected) <= base_tolerance + tolerance + grain(expected)
+}
+
+test "an extreme matrix's log determinant is right" (seed: u32, size: TinySize) {
+  var rng = random.new(seed)
+  matrix = extreme(edit rng, size)
+  expected = exact.log_determinant(matrix.rows())
+  expect matrix.log_determinant.is_near(expected, matrix.log_determinant_error)
+}
+
+test "an extreme matrix's roots and inverse are right" (seed: u32, size: TinySize) {
+  var rng = random.new(seed)
+  matrix = extreme(edit rng, size)
+  rows = matrix.rows()
+  exponent = picks(edit rng, [0.5, -0.5, -1.0, 2.0 * rng.float() - 1.0], 1)[0]
+  expected = Grid.of(rows).power(exponent).rows()
+  expect_right(() => matrix.power(exponent), expected, blur(rows), is_roomy(rows, 275.0))
+  if exponent == -1.0 {
+    expect_right(() => matrix.inverse(), expected, blur(rows), true)
+  }
+}
+
+test "an extreme matrix's eigenvalues and logarithm are right" (seed: u32, size: TinySize) {
+  var rng = random.new(seed)
+  matrix = extreme(edit rng, size)
+  rows = matrix.rows()
+  (axes, log) = (matrix.axes(), matrix.log()) catch _ {
+    expect not is_roomy(rows, 275.0)
+    return
+  }
+
+  tolerance = base_tolerance + blur(rows)
+  expect gap(log.rows(), Grid.of(rows).log().rows()) <= tolerance
+  for k, value in Grid.of(rows).spectrum().0.map(value => value.to_float()).sorted() {
+    expect axes[k].value.is_near(value, tolerance * value + 5e-324)
+  }
+}
+
+test "an extreme exponential is right" (seed: u32, size: TinySize) {
+  var rng = random.new(seed)
+  logs = List.filled_by(size, _ => 1460.0 * rng.float() - 750.0)
+
+  // A coupling fades with the gap between its rows, as it does in a logarithm, and may be far
+  // fainter.
+  strengths = rows_by(size, (_, _) => rng.normal() * picks(edit rng, [1.0, 100.0, 1e-9, 0.0], 1)[0])
+  rows = rows_by(size, (i, j) => {
+    fading = (-0.5 * (logs[i] - logs[j]).abs()).exp()
+    if i == j { logs[i] } else { strengths[max(i, j)][min(i, j)] * fading }
+  })
+
+  expect_right(() => Symmetric(rows).exp(), Grid.of(rows).exp().rows(), 0.0, true)
+}
+
+test "the repair of extreme entries is the nearest matrix" (seed: u32, size: TinySize) {
+  var rng = random.new(seed)
+  sizes = picks(edit rng, extreme_variances, 3)
+  rows = rows_by(size, (_, _) => picks(edit rng, sizes, 1)[0] * F64(rng.between(-1, 1)))
+  floor = picks(edit rng, extreme_variances, 1)[0]
+  average = Grid.of(rows).plus(Grid.of(rows_by(size, (i, j) => rows[j][i]))).scaled(0.5)
+  repaired = spd.repair(rows, floor).rows() catch _ {
+    expect (sizes + [floor]).any(x => not (1e-300 <= x <= 1e300))
+    return
+  }
+
+  miss = Grid.of(repaired).plus(average.raised_to(floor).scaled(-1.0)).norm().to_float()
+  expect miss <= average.scaled(1e-13).norm().to_float() + 1e-13 * floor + 4e-323
+}
