@@ -16,6 +16,10 @@ pub data Ellipsoid { axes: Square, lengths: List<F64> }
 const top_exponent = 480
 const smallest_square = 1e-290
 
+// The angle of a rotation goes with the square of the ratio of two lengths, so below about this
+// ratio it can underflow.
+const distant_ratio = 1e-140
+
 pub fn Ellipsoid.of(take factor: Square) -> Ellipsoid fails Problem {
   if not factor.is_finite() { fail :out_of_range }
   shift = top_exponent - factor.largest_exponent()
@@ -33,6 +37,7 @@ pub fn Ellipsoid.of(take factor: Square) -> Ellipsoid fails Problem {
     lengths.push(length)
   }
 
+  square_up_distant_axes(edit factor, lengths)
   Ellipsoid { axes: factor, lengths }
 }
 
@@ -104,6 +109,22 @@ simd fn make_columns_perpendicular(edit factor: Square) fails Problem {
   }
 
   fail :no_convergence
+}
+
+// No rotation can make a very short column perpendicular to a very long one, and the overlap that's
+// left carries the correlation of a huge row with a tiny one. Between unit vectors, it's large
+// enough to subtract. The longest go first, so that each is finished before it's used.
+fn square_up_distant_axes(edit axes: Square, lengths: [F64]) {
+  longest = lengths.max() else panic("there is an axis")
+  if lengths.all(length => length / longest >= distant_ratio) { return }
+
+  order = List.filled_by(lengths.size, k => k).sorted_by(k => -lengths[k])
+  for position, short in order {
+    for long in order[..position] {
+      if lengths[short] / lengths[long] >= distant_ratio { break }
+      axes.add_column(short, long, -math.dot(axes.column(short), axes.column(long)), 0)
+    }
+  }
 }
 
 // Being perpendicular to within rounding isn't enough. Between a long column and a short one, a far

@@ -130,3 +130,18 @@ test "the repair of extreme entries is the nearest matrix" (seed: u32, size: Tin
   miss = Grid.of(repaired).plus(average.raised_to(floor).scaled(-1.0)).norm().to_float()
   expect miss <= average.scaled(1e-13).norm().to_float() + 1e-13 * floor + 4e-323
 }
+
+// A logarithm can be nearly right in every entry, and still have lost a huge row's correlation with
+// a tiny one. Its exponential shows that.
+test "an extreme matrix's logarithm keeps its correlations" (seed: u32, size: TinySize) {
+  var rng = random.new(seed)
+  matrix = extreme(edit rng, size)
+  rows = matrix.rows()
+  log = matrix.log() catch _ {
+    expect not is_roomy(rows, 275.0)
+    return
+  }
+
+  expect scaled_gap(Grid.of(log.rows()).exp().rows(), rows) <= base_tolerance + grain(rows)
+  expect_right(() => log.exp(), rows, 0.0, true)
+}

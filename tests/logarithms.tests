@@ -47,6 +47,12 @@ test "a correlation between a huge row and a tiny one survives the logarithm" {
   expect scaled_gap(Matrix(rows).log().exp().rows(), rows) < 1e-13
 }
 
+test "a correlation survives the logarithm across the whole range that's accepted" {
+  huge = each(1e140, 1e160, 1e280)
+  rows: Rows = [[huge, 0.5], [0.5, 1.0 / huge]]
+  expect scaled_gap(Matrix(rows).log().exp().rows(), rows) < 1e-12
+}
+
 test "the exponential undoes the logarithm, whatever the units" (seed: u32, size: SmallSize) {
   var rng = random.new(seed)
   round = positive(edit rng, size, 2.0)
