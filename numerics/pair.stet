@@ -32,18 +32,23 @@ pub fn Pair.log_ratios(self) -> List<F64> { @ellipsoid.log_eigenvalues() }
 
 // Returns a factor F of the matrix F F' that's a fraction of the way from A to B.
 pub fn Pair.factor_at(self, fraction: F64) -> Square {
-  @basis().with_scaled_columns(k => @ellipsoid.lengths[k].pow(fraction))
+  // Stretching comes first, or a tiny row's share of a long axis could underflow before it grew.
+  @in_original_coordinates(
+    @ellipsoid.axes.with_scaled_columns(k => @ellipsoid.lengths[k].pow(fraction))
+  )
 }
 
 // Returns the factor of A whose columns only have to be stretched to make it a factor of B.
-pub fn Pair.basis(self) -> Square {
-  in_work_order = @factor_of_a.times(@ellipsoid.axes)
-  var basis = Square.zero(in_work_order.size)
-  for column in 0..basis.size {
-    for i, row in @order { basis.set(row, column, in_work_order.get(i, column)) }
+pub fn Pair.basis(self) -> Square { @in_original_coordinates(@ellipsoid.axes) }
+
+fn Pair.in_original_coordinates(self, columns: Square) -> Square {
+  in_work_order = @factor_of_a.times(columns)
+  var restored = Square.zero(in_work_order.size)
+  for column in 0..restored.size {
+    for i, row in @order { restored.set(row, column, in_work_order.get(i, column)) }
   }
 
-  basis
+  restored
 }
 
 fn reordered(lower: Square, order: [Int]) -> Square {

@@ -2,7 +2,7 @@
 // call may only be refused if its inputs or its answer are near the limits of what floats can hold.
 
 import random { Rng }
-import spd { Matrix, Symmetric }
+import spd { Matrix, Method, Symmetric }
 import ./exact
 import ./precise { Grid }
 import ./samples {
@@ -144,4 +144,65 @@ test "an extreme matrix's logarithm keeps its correlations" (seed: u32, size: Ti
 
   expect scaled_gap(Grid.of(log.rows()).exp().rows(), rows) <= base_tolerance + grain(rows)
   expect_right(() => log.exp(), rows, 0.0, true)
+}
+
+// Returns B in the coordinates that make A the identity.
+fn relative(b: Rows, a: Rows) -> Grid { Grid.of(b).transformed(Grid.of(a).inverse_sqrt()) }
+
+fn difference(a: Grid, b: Grid) -> F64 { a.plus(b.scaled(-1.0)).norm().to_float() }
+
+test "the distance between extreme matrices is right" (seed: u32, size: TinySize, method: Method) {
+  var rng = random.new(seed)
+  a = extreme(edit rng, size).rows()
+  b = extreme(edit rng, size).rows()
+  actual = spd.distance(Matrix(a), Matrix(b), method) catch _ {
+    expect not (is_roomy(a, 135.0) and is_roomy(b, 135.0))
+    return
+  }
+
+  expected = match method {
+    :affine_invariant => relative(b, a).log().norm().to_float()
+    :log_euclidean => difference(Grid.of(a).log(), Grid.of(b).log())
+    :log_cholesky => difference(Grid.of(a).log_factor(), Grid.of(b).log_factor())
+  }
+
+  // A Cholesky factor has the units of the rows, and so has its rounding.
+  unit = if method == :log_cholesky {
+    (variances(a) + variances(b)).sum(x => x.sqrt())
+  } else {
+    0.0
+  }
+
+  expect actual.is_near(expected, base_tolerance + (blur(a) + blur(b)) * (1.0 + unit))
+}
+
+test "the accurate blend of extreme matrices is right" (seed: u32, size: TinySize) {
+  var rng = random.new(seed)
+  a = extreme(edit rng, size).rows()
+  b = extreme(edit rng, size).rows()
+  fraction = picks(edit rng, [0.01, rng.float(), 0.99], 1)[0]
+  expected = relative(b, a).power(fraction).transformed(Grid.of(a).sqrt()).rows()
+  are_roomy = is_roomy(a, 135.0) and is_roomy(b, 135.0)
+  expect_right(
+    () => spd.blend(Matrix(a), Matrix(b), fraction),
+    expected,
+    blur(a) + blur(b),
+    are_roomy,
+  )
+}
+
+// The net pull on any matrix is at least its distance from the mean.
+test "the pulls on the accurate mean of extreme matrices cancel" (seed: u32, size: TinySize) {
+  var rng = random.new(seed)
+  inputs = List.filled_by(3, _ => extreme(edit rng, size).rows())
+  weights = [1.0, picks(edit rng, [1e-20, 0.01, 1.0], 1)[0], 2.0]
+  center = spd.weighted_mean(inputs.map(rows => Matrix(rows)), weights).rows() catch _ {
+    expect not inputs.all(rows => is_roomy(rows, 135.0))
+    return
+  }
+
+  pulls =
+    List.filled_by(3, k => relative(inputs[k], center).log().scaled(weights[k] / weights.sum()))
+  rounding = inputs.sum(rows => blur(rows)) + blur(center) + grain(center) * exact.thinness(center)
+  expect pulls[0].plus(pulls[1]).plus(pulls[2]).norm().to_float() <= base_tolerance + rounding
 }

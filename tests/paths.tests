@@ -61,6 +61,12 @@ test "the accurate path is the same both ways, in unrelated units" (seed: u32, s
   expect scaled_gap(blend(a, b, 0.25).rows(), blend(b, a, 0.75).rows()) < 1e-12
 }
 
+test "a path keeps the correlation of a row that shrinks with one that grows enormously" {
+  a = Matrix(diagonal([1e-200, 1e-200]))
+  b = Matrix([[1e-300, 0.5e-50], [0.5e-50, 1e200]])
+  expect scaled_gap(blend(a, b, 0.999).rows(), blend(b, a, 0.001).rows()) < 1e-12
+}
+
 test "a blend's exact determinant is the geometric blend of its inputs'" (
   seed: u32,
   size: SmallSize,

@@ -148,6 +148,10 @@ pub fn Grid.power(self, exponent: F64) -> Grid { @mapped(x => Number.exp_of(expo
 pub fn Grid.log(self) -> Grid { @mapped(x => Number.of(x.ln())) }
 pub fn Grid.exp(self) -> Grid { @mapped(x => Number.exp_of(x.to_float())) }
 
+// These two keep every digit, so that one undoes the other.
+pub fn Grid.sqrt(self) -> Grid { @mapped(x => x.sqrt()) }
+pub fn Grid.inverse_sqrt(self) -> Grid { @mapped(x => Number.of(1.0).over(x.sqrt())) }
+
 pub fn Grid.raised_to(self, floor: F64) -> Grid {
   @mapped(x => if x.minus(Number.of(floor)).digits.negative { Number.of(floor) } else { x })
 }
