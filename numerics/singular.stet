@@ -57,6 +57,7 @@ simd fn separate_scales(edit factor: Square) fails Problem {
 
     longest = squares.find_max_by(square => square) else panic("there is a row")
     if squares[longest] < smallest_square { fail :out_of_range }
+    move_largest_entry_first(edit factor, longest, first)
     leading = factor.get(longest, first)
     reflected = -squares[longest].sqrt().copysign(leading)
 
@@ -77,6 +78,20 @@ simd fn separate_scales(edit factor: Square) fails Problem {
       factor.set(longest, column, if column == first { reflected } else { 0.0 })
     }
   }
+}
+
+// Swaps two columns so that the row's largest entry, from column `first` on, comes first. Otherwise
+// the reflection would do that by subtracting, and round away a faint correlation with the row.
+inline fn move_largest_entry_first(edit factor: Square, row: Int, first: Int) {
+  var largest = first
+  for column in first + 1..factor.size {
+    if factor.get(row, column).abs() > factor.get(row, largest).abs() { largest = column }
+  }
+
+  if largest == first { return }
+  factor.edit_columns(first, largest, (edit a, edit b) => {
+    for i in 0..a.size { swap(edit a[i], edit b[i]) }
+  })
 }
 
 simd fn make_columns_perpendicular(edit factor: Square) fails Problem {

@@ -85,6 +85,27 @@ test "an extreme matrix's roots and inverse are right" (seed: u32, size: TinySiz
   }
 }
 
+// An answer that pulls two rows further apart than they were in an input magnifies the rounding of
+// their correlation, by the root of the change in their variances' ratio.
+fn magnification(answer: Rows, input: Rows) -> F64 {
+  growths = rows_by(input.size, (i, j) => {
+    (answer[i][i].ln() - answer[j][j].ln()).abs() - (input[i][i].ln() - input[j][j].ln()).abs()
+  })
+
+  (0.5 * (growths.flat_map(row => row).max() else panic("there is an entry"))).exp()
+}
+
+test "an extreme matrix's higher powers are right" (seed: u32, size: TinySize) {
+  var rng = random.new(seed)
+  matrix = extreme(edit rng, size)
+  rows = matrix.rows()
+  exponent = each(1.0, -1.0) * (1.0 + F64(1e-3).pow(rng.float()))
+  expected = Grid.of(rows).power(exponent).rows()
+  tolerance = blur(rows) * magnification(expected, rows)
+  is_easy = is_roomy(rows, 275.0) and tolerance < 1e-8
+  expect_right(() => matrix.power(exponent), expected, tolerance, is_easy)
+}
+
 test "an extreme matrix's eigenvalues and logarithm are right" (seed: u32, size: TinySize) {
   var rng = random.new(seed)
   matrix = extreme(edit rng, size)

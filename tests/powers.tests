@@ -1,6 +1,8 @@
 import random
 import spd { Matrix }
-import ./samples { SmallSize, diagonal, in_mixed_units, positive, product, rows_by, scaled_gap }
+import ./samples {
+  Rows, SmallSize, diagonal, in_mixed_units, positive, product, rows_by, scaled_gap,
+}
 
 test "the axes of a tilted ellipse come smallest first" {
   axes = Matrix([[2.0, 1.0], [1.0, 2.0]]).axes()
@@ -61,6 +63,12 @@ test "a square root times itself is the matrix" (seed: u32, size: SmallSize) {
   rows = in_mixed_units(edit rng, thin, each(0.0, 200.0))
   root = Matrix(rows).sqrt().rows()
   expect scaled_gap(product(root, root), rows) < 1e-13
+}
+
+test "a square keeps a faint correlation that it magnifies" {
+  (first, coupling, second) = each((1.0, 1e-7, 1e20), (1e20, 1e-7, 1.0), (1e-100, 1e-100, 1.0))
+  rows: Rows = [[first, coupling], [coupling, second]]
+  expect scaled_gap(Matrix(rows).power(2.0).rows(), product(rows, rows)) < 1e-14
 }
 
 test "the inverse undoes the matrix" (seed: u32, size: SmallSize) {
