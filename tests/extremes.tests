@@ -33,6 +33,14 @@ fn extreme(edit rng: Rng, size: Int) -> Matrix {
   }
 }
 
+// Returns a matrix with about the same variances, and new correlations.
+fn extreme_like(edit rng: Rng, other: Rows) -> Rows {
+  loop {
+    rows = chained(variances(other), other.map(_ => 1.8 * rng.float() - 0.9))
+    if Symmetric(rows).is_positive() { return rows }
+  }
+}
+
 fn picks(edit rng: Rng, choices: [F64], count: Int) -> List<F64> {
   List.filled_by(count, _ => choices[rng.below(choices.size)])
 }
@@ -226,4 +234,50 @@ test "the pulls on the accurate mean of extreme matrices cancel" (seed: u32, siz
     List.filled_by(3, k => relative(inputs[k], center).log().scaled(weights[k] / weights.sum()))
   rounding = inputs.sum(rows => blur(rows)) + blur(center) + grain(center) * exact.thinness(center)
   expect pulls[0].plus(pulls[1]).plus(pulls[2]).norm().to_float() <= base_tolerance + rounding
+}
+
+// Each of the faster methods averages in a flat space of its own, for a blend and a mean alike.
+fn flat_average(inputs: [Rows], shares: [F64], method: Method) -> Rows {
+  var sum = Grid.of(inputs[0]).scaled(0.0)
+  for k, rows in inputs {
+    point = if method == :log_euclidean { Grid.of(rows).log() } else { Grid.of(rows).log_factor() }
+    sum = sum.plus(point.scaled(shares[k]))
+  }
+
+  (if method == :log_euclidean { sum.exp() } else { Grid.of_log_factor(sum) }).rows()
+}
+
+// A row of a Cholesky factor keeps the rounding that it had in an input, however much it shrinks.
+fn shrinkage(answer: Rows, input: Rows) -> F64 {
+  1.0 + List.filled_by(input.size, i => input[i][i].sqrt() / answer[i][i].sqrt()).sum()
+}
+
+test "the faster blends and means of extreme matrices are right" (seed: u32, size: TinySize) {
+  var rng = random.new(seed)
+  method = each(Method.log_euclidean, Method.log_cholesky)
+  shares: List<F64> = if rng.chance(0.5) { [0.125, 0.875] } else { [0.25, 0.125, 0.625] }
+
+  // Inputs in unrelated units seldom have a sharp answer, so half of the time they share theirs.
+  first = extreme(edit rng, size).rows()
+  are_alike = rng.chance(0.5)
+  inputs = shares.map(_ => {
+    if are_alike { extreme_like(edit rng, first) } else { extreme(edit rng, size).rows() }
+  })
+
+  expected = flat_average(inputs, shares, method)
+  tolerance = inputs.sum(rows => {
+    blur(rows)
+      * if method == :log_euclidean {
+        magnification(expected, rows)
+      } else {
+        shrinkage(expected, rows)
+      }
+  })
+
+  is_easy = inputs.all(rows => is_roomy(rows, 275.0)) and tolerance < 1e-8
+  matrices = inputs.map(rows => Matrix(rows))
+  expect_right(() => spd.weighted_mean(matrices, shares, method), expected, tolerance, is_easy)
+  if matrices is [a, b] {
+    expect_right(() => spd.blend(a, b, shares[1], method), expected, tolerance, is_easy)
+  }
 }
