@@ -43,10 +43,18 @@ pub fn is_positive(rows: List<List<F64>>) -> Bool {
 }
 
 // Whether a - b is positive definite.
-pub fn exceeds(a: List<List<F64>>, b: List<List<F64>>) -> Bool {
+pub fn exceeds(a: List<List<F64>>, b: List<List<F64>>) -> Bool { exceeds_when_lifted(a, b, 0.0) }
+
+// The same, after each diagonal entry of a has grown by a share of itself. The share is rounded to
+// 60 binary places.
+pub fn exceeds_when_lifted(a: List<List<F64>>, b: List<List<F64>>, share: F64) -> Bool {
   whole = in_whole_numbers([a, b])
-  difference =
-    List.filled_by(a.size, i => List.filled_by(a.size, j => whole[0][i][j].sub(whole[1][i][j])))
+  lift = share.ldexp(60).round().to_int() else panic("the share is small")
+  difference = List.filled_by(a.size, i => List.filled_by(a.size, j => {
+    entry = whole[0][i][j].sub(whole[1][i][j]).shl(60)
+    if i == j { entry.add(whole[0][i][i].mul_int(lift)) } else { entry }
+  }))
+
   positive_determinant(difference) is not none
 }
 
@@ -73,6 +81,9 @@ pub fn thinness(rows: List<List<F64>>) -> F64 {
     })
     .sum()
 }
+
+expect exceeds_when_lifted([[4.0]], [[4.9]], 0.25)
+  and not exceeds_when_lifted([[4.0]], [[5.0]], 0.25)
 
 expect thinness([[2.0, 2.0], [2.0, 4.0]]) == 4.0
 expect log_determinant([[2.0, 1.0], [1.0, 3.0]]).is_near(F64(5).ln(), 1e-15)

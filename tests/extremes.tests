@@ -6,7 +6,8 @@ import spd { Matrix, Method, Symmetric }
 import ./exact
 import ./precise { Grid }
 import ./samples {
-  Rows, chained, extreme_correlations, extreme_variances, gap, rows_by, scaled_gap, spread,
+  Rows, chained, diagonal, extreme_correlations, extreme_variances, gap, rows_by, scaled_gap,
+  spread,
 }
 
 type TinySize = Int where 2 <= it <= 4
@@ -279,5 +280,48 @@ test "the faster blends and means of extreme matrices are right" (seed: u32, siz
   expect_right(() => spd.weighted_mean(matrices, shares, method), expected, tolerance, is_easy)
   if matrices is [a, b] {
     expect_right(() => spd.blend(a, b, shares[1], method), expected, tolerance, is_easy)
+  }
+}
+
+test "comparisons of extreme matrices agree with exact arithmetic" (seed: u32, size: TinySize) {
+  var rng = random.new(seed)
+  a = extreme(edit rng, size).rows()
+  other = each(extreme(edit rng, size).rows(), extreme_like(edit rng, a), a)
+  share = each(1.0, 1.0 - 1e-15, 0.5, 1e-9)
+  b = other.map(row => row.map(entry => share * entry))
+  if not Symmetric(b).is_positive() { return }
+
+  // Each answer is certain on one side, and may only be wrong on the other within rounding.
+  is_larger = Matrix(a).is_larger_than(Matrix(b))
+  is_at_least = Matrix(a).is_at_least(Matrix(b))
+  if exact.exceeds(a, b) { expect is_at_least } else { expect not is_larger }
+  if exact.exceeds_when_lifted(a, b, -1e-13) { expect is_larger }
+  if not exact.exceeds_when_lifted(a, b, 1e-13) { expect not is_at_least }
+}
+
+test "an extreme matrix is untouched if it meets the floor, and is otherwise raised to it" (
+  seed: u32,
+  size: TinySize,
+) {
+  var rng = random.new(seed)
+  rows = extreme(edit rng, size).rows()
+  floor = picks(edit rng, variances(rows), 1)[0] * each(1.0, 0.5, 1e-9)
+  if floor == 0.0 { return }
+  floors = diagonal(List.filled(size, floor))
+  if exact.exceeds(rows, floors) {
+    expect spd.repair(rows, floor).rows() == rows
+    return
+  }
+
+  repaired = spd.repair(rows, floor).rows() catch _ {
+    expect not is_roomy(rows, 300.0)
+    return
+  }
+
+  // Among the smallest floats there's no room for any headroom, so a result may touch the floor.
+  if repaired == rows {
+    expect exact.exceeds_when_lifted(rows, floors, 1e-13)
+  } else {
+    expect exact.exceeds(repaired, diagonal(List.filled(size, floor - 5e-324)))
   }
 }
