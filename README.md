@@ -57,21 +57,26 @@ The times are for 3 by 3 and 200 by 200 matrices on one core, from bench/main.st
 
 ## Rounding
 - **The positivity check keeps a margin.** With the diagonal scaled to ones, the smallest eigenvalue of an n by n matrix has to exceed about (n + 1)² × 2.2e-16. `is_at_least` and repair's floor forgive the same share of each diagonal entry.
-- **Each matrix has a `log_determinant_error`.** It's about 1e-14 for a small, round matrix, and grows as a tilted one gets thinner, to 3e-9 at a correlation of 0.999999. Below, "within rounding" means the blend's error plus the input's.
+- **Each matrix has a `log_determinant_error`.** It's about 1e-14 for a small, round matrix, and grows as a tilted one gets thinner, to 3e-9 at a correlation of 0.999999. It's 4(n + 1) × 2.2e-16 × (t + s), but never over 0.5. Here t is the trace of the inverse once the diagonal is scaled to ones, and s adds up the sizes of the logarithms of the Cholesky pivots. Below, "within rounding" means the blend's error plus the input's.
+- **Correlations are only known to about 1e-16, and some calls magnify that.** A log-Euclidean blend or mean, or a power beyond ±1, can pull two variances further apart than they were in an input. If their ratio grows by 1e20, the error grows by up to 1e10, and past 1e32 the answer can be valid but have no right digits. Log-Cholesky does the same when a variance shrinks by that much. The accurate method doesn't, so use it for inputs whose scales differ greatly.
 - **`:out_of_range` means that floats can't hold the work.** An answer overflowed, underflowed or was too thin to pass the check, or eigenvalues spanned over 570 powers of ten. The faster methods meet this sooner than the accurate one, when the inputs' scales differ greatly.
 
 ## What's proved, and what isn't
-Proved, for calls that return:
+Proved, at every size, for calls that return:
 - The rows of every `Matrix` and `Symmetric` are exactly symmetric.
-- No `Matrix` can exist that hasn't passed the positivity check, and `Matrix.of` accepts all that pass.
-- If symmetric rows pass repair's test of the floor, repair returns the same matrix that `Matrix(rows)` would. That the test recognizes every valid matrix that meets the floor is only tested.
-- A path's points at 0 and 1 are exactly its ends.
+- `Symmetric(rows)` accepts just the rows that are square, finite, symmetric and not empty, and `Matrix(rows)` just those of them that pass the positivity check. Both hold the entries that you gave, except that a 0 and a -0 that mirror each other become the same.
+- No `Matrix` can exist that hasn't passed the positivity check, and `Matrix.of` accepts all that pass. The margin is at least n(n + 1) × 2.2e-16, twice the textbook bound on a factorization's rounding. That the check applies it rightly is only tested.
+- If symmetric rows pass repair's test of the floor, repair succeeds and returns your own entries. That the test recognizes every valid matrix that meets the floor is only tested.
+- A matrix's log determinant and its error were computed from its own entries, and the error is at most 0.5. So "within rounding" never excuses more than a factor of e in a computed determinant. That it's usually far smaller is only tested.
+- A path's points at 0 and 1 are exactly its ends. That they aren't refused is only tested.
 
 Checked on every call, with a proof that no answer skips the check:
 - The computed log determinant of a blend or a mean is between its inputs', within rounding.
 - What repair returns passes its test of the floor.
 
 Only tested:
-- Against exact whole-number arithmetic: that what passes the positivity check is truly positive definite, that comparisons and repair's floor are right, and that log determinants are within their stated errors.
+- That what passes the positivity check is truly positive definite, that comparisons and repair's floor are right, and that log determinants are within their stated errors. Random matrices up to 20 by 20 (6 by 6 for comparisons) are held to exact whole-number arithmetic. Matrices whose exact answers are known cover every size up to 40, and a few up to 257 (100 for repair).
+- That the margin and the stated errors are no larger than this page says, at those same sizes.
 - That the answers are accurate, against 60-digit references and the equations that define them, with eigenvalues that span 12 powers of ten and rows in very different units.
+- That answers are right for entries from anywhere among the floats, up to 4 by 4, against a model with 4,608-bit numbers. These tests allow for thinness and for the magnification above, so they say little where either leaves no right digits.
 - That the iterations converge, that reasonable inputs aren't refused, and that extreme ones don't panic.
