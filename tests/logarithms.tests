@@ -1,5 +1,5 @@
 import random
-import spd { Matrix, Symmetric }
+import spd { Matrix, Symmetric, blend }
 import ./samples {
   Rows, SmallSize, diagonal, gap, in_mixed_units, positive, product, rows_by, scaled_gap, tilted,
 }
@@ -58,4 +58,13 @@ test "the exponential undoes the logarithm, whatever the units" (seed: u32, size
   round = positive(edit rng, size, 2.0)
   rows = in_mixed_units(edit rng, round, each(20.0, 100.0))
   expect scaled_gap(Matrix(rows).log().exp().rows(), rows) < 1e-11
+}
+
+test "many equal eigenvalues beside a much larger one have an exponential" {
+  (size, large) = each((41, 1e12), (101, 1e6))
+  var rows = rows_by(size, (i, j) => if i == j { 1.0 } else if min(i, j) > 0 { 0.9 } else { 0.0 })
+  rows[0][0] = large
+  matrix = Matrix(rows)
+  expect scaled_gap(matrix.log().exp().rows(), rows) < 1e-11
+  expect scaled_gap(blend(matrix, matrix, 0.3, :log_euclidean).rows(), rows) < 1e-11
 }
