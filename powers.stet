@@ -49,11 +49,7 @@ pub fn Matrix.log(self) -> Symmetric fails Problem {
 }
 
 pub fn Symmetric.exp(self) -> Matrix fails Problem {
-  // The exponential magnifies an entry that joins a large row to a small one, so the further apart
-  // the rows are, the less can be ignored.
-  diagonal = List.filled_by(@size(), i => @get(i, i)).sorted()
-  spread = diagonal[@size() - 1] - diagonal[0]
-  spectrum = Spectrum.of(@lower, 0.5 * F64.epsilon() * (-0.5 * spread).exp())
+  spectrum = Spectrum.for_exponential(@lower)
   Matrix.of_computed(spectrum.axes.outer_sum(spectrum.values.map(value => value.exp())))
 }
 

@@ -12,10 +12,19 @@ pub data Spectrum { axes: Square, values: List<F64> }
 // eigenvalue to be larger than any entry.
 const top_exponent = 990
 
-// Takes the lower triangle of a matrix whose entries are finite. An entry is treated as 0 once
-// it's less than `tolerance` times the diagonal entries in its row and column.
-pub simd fn Spectrum.of(lower: Square, tolerance: F64 = 0.5 * F64.epsilon()) -> Spectrum
-    fails Problem {
+// Takes the lower triangle of a matrix whose entries are finite.
+pub fn Spectrum.of(lower: Square) -> Spectrum fails Problem { diagonalize(lower, _ => 1.0) }
+
+// The same, but fine enough to take the exponential of. That magnifies an entry which joins a large
+// row to a small one, so the further apart two rows are, the less can be ignored between them.
+pub fn Spectrum.for_exponential(lower: Square) -> Spectrum fails Problem {
+  diagonalize(lower, gap => (-0.5 * gap).exp())
+}
+
+// An entry is treated as 0 once it's less than `share(gap)` of the rounding of the diagonal entries
+// in its row and column, which are `gap` apart. The share has to be 1 where there's no gap, since a
+// smaller entry can't move the diagonal, and rotating it only passes it on to other equal rows.
+simd fn diagonalize(lower: Square, share: fn(F64) -> F64) -> Spectrum fails Problem {
   size = lower.size
   shift = top_exponent - lower.largest_exponent()
 
@@ -30,7 +39,9 @@ pub simd fn Spectrum.of(lower: Square, tolerance: F64 = 0.5 * F64.epsilon()) -> 
     var is_settled = true
     for p in 0..size {
       for q in p + 1..size {
-        if clear_coupling(edit work, edit axes, p, q, tolerance) { is_settled = false }
+        if is_negligible(work, p, q, gap => share(gap.ldexp(-shift))) { continue }
+        is_settled = false
+        clear_coupling(edit work, edit axes, p, q)
       }
 
       work.copy_column_to_row(p)
@@ -44,20 +55,22 @@ pub simd fn Spectrum.of(lower: Square, tolerance: F64 = 0.5 * F64.epsilon()) -> 
   fail :no_convergence
 }
 
-// Rotates so that the entry at (q, p) becomes 0, or returns false if it's too small to matter. Row
-// p is neither read nor kept up to date, so the caller restores it when it has finished with p.
-inline fn clear_coupling(
-  edit work: Square,
-  edit axes: Square,
-  p: Int,
-  q: Int,
-  tolerance: F64,
-) -> Bool {
+inline fn is_negligible(work: Square, p: Int, q: Int, share: fn(F64) -> F64) -> Bool {
+  first = work.get(p, p)
+  second = work.get(q, q)
+  amount = work.get(q, p).abs()
+  rounding = 0.5 * F64.epsilon() * first.abs().sqrt() * second.abs().sqrt()
+
+  // The first test only saves working out the share.
+  amount <= rounding and amount <= rounding * share((first - second).abs())
+}
+
+// Rotates so that the entry at (q, p) becomes 0. Row p is neither read nor kept up to date, so the
+// caller restores it when it has finished with p.
+inline fn clear_coupling(edit work: Square, edit axes: Square, p: Int, q: Int) {
   first = work.get(p, p)
   second = work.get(q, q)
   coupling = work.get(q, p)
-  if coupling.abs() <= tolerance * first.abs().sqrt() * second.abs().sqrt() { return false }
-
   rotation = Rotation.clearing(first, second, coupling)
   axes.edit_columns(p, q, (edit a, edit b) => rotation.apply(edit a, edit b))
   work.edit_columns(p, q, (edit a, edit b) => rotation.apply(edit a, edit b))
@@ -66,5 +79,4 @@ inline fn clear_coupling(
   work.set(p, q, 0.0)
   work.set(q, p, 0.0)
   work.copy_column_to_row(q)
-  true
 }
