@@ -18,6 +18,13 @@ test "a matrix just under the floor is raised" {
   expect repair([[2.0, 1.0], [1.0, 2.0]], 1.0000000000001).get(0, 1) < 1.0
 }
 
+test "a thin matrix that's a third short of the floor is raised" {
+  // Every eigenvalue but one is the lift.
+  (size, lift, floor) = each((2, 3e-15, 4.5e-15), (100, 3e-12, 4.5e-12))
+  repaired = repair(rows_by(size, (i, j) => if i == j { 1.0 + lift } else { 1.0 }), floor)
+  expect repaired.axes()[0].value >= floor
+}
+
 test "a matrix with nothing above the floor becomes the floor" {
   rows = diagonal([each(0.0, -1e20, -1e308, 0.1), 0.0])
   expect gap(repair(rows, 0.5).rows(), diagonal([0.5, 0.5])) < 1e-14
