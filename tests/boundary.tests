@@ -82,3 +82,19 @@ test "repair tells touching the floor from being under it at every size" {
   expect repaired.rows() != under
   expect repaired.is_larger_than(Matrix(diagonal(List.filled(size, 1.0))))
 }
+
+// Here the margin's share of the diagonal is far more than a millionth of the floor.
+test "repair forgives a thin matrix under a millionth of the floor at every size" {
+  size = each(sizes.filter(size => size <= 100))
+  var rng = random.new(size)
+  springs = singular(edit rng, size)
+  largest = springs.flat_map(row => row).max() else panic("there is an entry")
+  stiffening = (each(0.25, 1e-3) / margin(size) / largest).floor()
+
+  // These are still whole numbers, so the smallest eigenvalue is exactly 1.
+  rows = plus_identity(rows_by(size, (i, j) => stiffening * springs[i][j]))
+  expect repair(rows, each(1.0, 1.00000099)).rows() == rows
+
+  floor = 1.00000101
+  expect repair(rows, floor).is_larger_than(Matrix(diagonal(List.filled(size, floor))))
+}

@@ -1,5 +1,5 @@
 import random
-import spd { Position, repair }
+import spd { Matrix, Position, repair }
 import ./exact
 import ./samples {
   MediumSize, Rows, SmallSize, diagonal, gap, in_mixed_units, product, rows_by, scaled_gap, spread,
@@ -104,4 +104,28 @@ test "what repair changes is exactly above the floor, and then stays as it is" (
   repaired = repair(rows, floor)
   expect exact.exceeds(repaired.rows(), diagonal(List.filled(size, floor)))
   expect repair(repaired.rows(), floor) == repaired
+}
+
+test "however thin a matrix is, repair leaves it if it meets the floor, and never far under" (
+  seed: u32,
+  small: SmallSize,
+  medium: MediumSize,
+) {
+  var rng = random.new(seed)
+  size = each(small, medium)
+  margin = F64((size + 1) * (size + 1)) * F64.epsilon()
+  thinnest = 2.0 * margin * F64(1e6).pow(rng.float())
+  thin = tilted(edit rng, List.filled_by(size, k => if k == 0 or rng.chance(0.3) {
+    thinnest
+  } else {
+    1.0
+  }))
+
+  rows = in_mixed_units(edit rng, thin, each(0.0, 4.0))
+
+  offset = F64(1e-7).pow(rng.float()) * if rng.chance(0.5) { 1.0 } else { -0.5 }
+  floor = Matrix(rows).axes()[0].value * (1.0 + offset)
+  repaired = repair(rows, floor).rows()
+  expect exact.exceeds(repaired, diagonal(List.filled(size, floor * (1.0 - 1.000001e-6))))
+  if exact.exceeds(rows, diagonal(List.filled(size, floor))) { expect repaired == rows }
 }
