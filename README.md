@@ -56,7 +56,7 @@ Leave `method` out for the accurate one. Distances by different methods can't be
 The times are for 3 by 3 and 200 by 200 matrices on one core, from bench/main.stet. For log-Euclidean distances among many matrices, take each `log()` once and use `distance_to`.
 
 ## Rounding
-- **The positivity check keeps a margin.** With the diagonal scaled to ones, the smallest eigenvalue of an n by n matrix has to exceed about (n + 1)² × 2.2e-16. `is_at_least` and repair's floor forgive the same share of each diagonal entry.
+- **The positivity check keeps a margin.** With the diagonal scaled to ones, the smallest eigenvalue of an n by n matrix has to exceed about (n + 1)² × 2.2e-16. `is_at_least` forgives the same share of each diagonal entry. So does repair's floor, but never more than a millionth of the floor.
 - **Each matrix has a `log_determinant_error`.** It's about 1e-14 for a small, round matrix, and grows as a tilted one gets thinner, to 3e-9 at a correlation of 0.999999. It's 4(n + 1) × 2.2e-16 × (t + s), but never over 0.5. Here t is the trace of the inverse once the diagonal is scaled to ones, and s adds up the sizes of the logarithms of the Cholesky pivots. Below, "within rounding" means the blend's error plus the input's.
 - **Correlations are only known to about 1e-16, and some calls magnify that.** A log-Euclidean blend or mean, or a power beyond ±1, can pull two variances further apart than they were in an input. If their ratio grows by 1e20, the error grows by up to 1e10, and past 1e32 the answer can be valid but have no right digits. Log-Cholesky does the same when a variance shrinks by that much. The accurate method doesn't, so use it for inputs whose scales differ greatly.
 - **`:out_of_range` means that floats can't hold the work.** An answer overflowed, underflowed or was too thin to pass the check, or eigenvalues spanned over 570 powers of ten. The faster methods meet this sooner than the accurate one, when the inputs' scales differ greatly.

@@ -29,7 +29,7 @@ fn is_floor(floor: F64) -> Bool { floor > 0.0 and floor.is_finite() }
 
 // Whether it passes the positivity check, and no eigenvalue is below the floor beyond rounding.
 fn Symmetric.meets_floor(self, floor: F64) -> Bool {
-  @is_positive() and cholesky.is_at_least(@lower, Square.diagonal(List.filled(@size(), floor)))
+  @is_positive() and cholesky.meets_floor(@lower, floor)
 }
 
 fn average_of_sides(rows: [List<F64>]) -> Symmetric {

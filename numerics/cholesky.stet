@@ -1,6 +1,7 @@
 // Cholesky factors, and the positivity check that's built on them. A symmetric matrix is given by
 // its lower triangle.
 
+import ./doubled
 import ./square { Square, add_multiple }
 
 // How far rounding could mislead a factorization of this size, as a share of the diagonal.
@@ -30,6 +31,22 @@ pub fn is_at_least(a: Square, b: Square) -> Bool {
 
   difference.add(scaled(b, scales), -1.0)
   factor_shrunk(difference, 0.0) is not none
+}
+
+// The most of a floor that rounding may excuse. It can't be 0, since a matrix that touches its
+// floor in decimals is often a little under it in floats.
+const max_shortfall = 1e-6
+
+// Whether no eigenvalue is below the floor beyond rounding, where the matrix has passed the check.
+pub fn meets_floor(lower: Square, floor: F64) -> Bool {
+  floors = Square.diagonal(List.filled(lower.size, floor))
+  if is_positive(lower.minus(floors)) { return true }
+  if not is_at_least(lower, floors) { return false }
+
+  // That's a tie within the margin, but a thin matrix's margin can be as large as half the floor.
+  scales = balancing_scales(lower)
+  lowest = scales.map(scale => floor * scale * scale * (1.0 - max_shortfall))
+  doubled.is_positive_after(scaled(lower, scales), lowest)
 }
 
 // Returns the lower triangular L for which L L' is the matrix, which has passed the check.

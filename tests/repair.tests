@@ -18,6 +18,13 @@ test "a matrix just under the floor is raised" {
   expect repair([[2.0, 1.0], [1.0, 2.0]], 1.0000000000001).get(0, 1) < 1.0
 }
 
+test "a matrix that touches the floor in decimals is untouched" {
+  (variance, covariance, floor) = each((1.2, 1.0, 0.2), (1000.001, 1000.0, 0.001))
+  rows: Rows = [[variance, covariance], [covariance, variance]]
+  expect variance - covariance < floor
+  expect repair(rows, floor).rows() == rows
+}
+
 test "a thin matrix that's a third short of the floor is raised" {
   // Every eigenvalue but one is the lift.
   (size, lift, floor) = each((2, 3e-15, 4.5e-15), (100, 3e-12, 4.5e-12))
