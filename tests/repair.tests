@@ -42,6 +42,12 @@ test "a singular matrix becomes valid, even if the floor is too small to show" {
   expect gap(repair(rows, 1e-300).rows(), rows) < 1e-13
 }
 
+test "a singular matrix keeps a small variance beside huge ones" {
+  // The second variable is three times the first.
+  rows: Rows = [[1e40, 3e40, 0.5e20], [3e40, 9e40, 1.5e20], [0.5e20, 1.5e20, 1.0]]
+  expect scaled_gap(repair(rows, 1e-9).rows(), rows) < 1e-13
+}
+
 test "repairing a tiny block isn't swamped by a huge row" {
   repaired = repair([[1e20, 1e-5, 1e-5], [1e-5, 1e-12, 2e-12], [1e-5, 2e-12, 1e-12]], 1e-12)
   expected: Rows = [[1e20, 1e-5, 1e-5], [1e-5, 2e-12, 1e-12], [1e-5, 1e-12, 2e-12]]
