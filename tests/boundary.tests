@@ -4,12 +4,9 @@
 import random { Rng }
 import spd { Matrix, Symmetric, repair }
 import ./exact
-import ./samples { MediumSize, Rows, diagonal, rows_by }
+import ./samples { MediumSize, Rows, diagonal, margin, rows_by }
 
 const sizes = List.filled_by(39, i => i + 2) + [64, 100, 257]
-
-// The margin that README.md promises, which is written out here and not taken from the package.
-fn margin(size: Int) -> F64 { F64((size + 1) * (size + 1)) * F64.epsilon() }
 
 // Returns the stiffness of points that are joined to each other by springs, and to nothing else.
 // Its entries are whole numbers, so it's exactly flat where all the points move together, and

@@ -1,9 +1,10 @@
+import math
 import random
 import spd { Matrix, Position, repair }
 import ./exact
 import ./samples {
-  MediumSize, Rows, SmallSize, diagonal, gap, in_mixed_units, product, rows_by, scaled_gap, spread,
-  tilted,
+  MediumSize, Rows, SmallSize, diagonal, gap, in_mixed_units, margin, product, rows_by, scaled_gap,
+  spread, tilted,
 }
 
 test "a negative eigenvalue is raised to the floor, and the other is kept" {
@@ -126,8 +127,7 @@ test "however thin a matrix is, repair leaves it if it meets the floor, and neve
 ) {
   var rng = random.new(seed)
   size = each(small, medium)
-  margin = F64((size + 1) * (size + 1)) * F64.epsilon()
-  thinnest = 2.0 * margin * F64(1e6).pow(rng.float())
+  thinnest = 2.0 * margin(size) * F64(1e6).pow(rng.float())
   thin = tilted(edit rng, List.filled_by(size, k => if k == 0 or rng.chance(0.3) {
     thinnest
   } else {
@@ -141,4 +141,30 @@ test "however thin a matrix is, repair leaves it if it meets the floor, and neve
   repaired = repair(rows, floor).rows()
   expect exact.exceeds(repaired, diagonal(List.filled(size, floor * (1.0 - 1.000001e-6))))
   if exact.exceeds(rows, diagonal(List.filled(size, floor))) { expect repaired == rows }
+}
+
+// The covariance of too few samples is singular, and within rounding of a valid matrix.
+test "repair keeps every row of a singular covariance, whatever the units" (
+  seed: u32,
+  small: SmallSize,
+  medium: MediumSize,
+) {
+  var rng = random.new(seed)
+  size = each(small, medium)
+  count = rng.between(1, size)
+  var samples = List.filled_by(size, _ => List.filled_by(count, _ => rng.normal()))
+  samples[rng.below(size)] = samples[0]
+  covariance = rows_by(size, (i, j) => math.dot(samples[i], samples[j]))
+  var rows = in_mixed_units(edit rng, covariance, each(0.0, 20.0, 100.0))
+
+  // A variable that never varies is truly under the floor, and is all that should change.
+  floor = 1e-200
+  constant = rng.below(size)
+  if each(false, true) {
+    rows = rows_by(size, (i, j) => if i == constant or j == constant { 0.0 } else { rows[i][j] })
+  }
+
+  var expected = copy rows
+  expected[constant][constant] = max(rows[constant][constant], floor)
+  expect scaled_gap(repair(rows, floor).rows(), expected) < 4.0 * F64(size) * margin(size)
 }
