@@ -19,5 +19,5 @@
 - Weights must be finite and not negative, and one must be above 0. A matrix with weight 0 has no effect, but must still be the right size. If only one has weight, it's the mean, untouched.
 - A floor must be finite and above 0.
 - Repair averages mirrored entries that differ, however much they differ. It refuses entries that aren't finite.
-- When repair raises eigenvalues, it also raises the diagonal by twice the positivity check's margin. So the result is truly above the floor, and repairing it again changes nothing. Below about 1e-308 floats have no room for that, and it may only touch the floor.
+- When repair raises eigenvalues, it also raises the diagonal by up to three times the positivity check's margin. So the result is truly above the floor, and repairing it again changes nothing. Below about 1e-308 floats have no room for that, and it may only touch the floor.
 - A matrix has at least one row, and no largest size.

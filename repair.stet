@@ -44,13 +44,22 @@ fn average_of_sides(rows: [List<F64>]) -> Symmetric {
 
 // Rebuilds the matrix from the floor and what each eigenvalue has above it. Adding the shortfalls
 // to the matrix instead would lose the floor when it cancelled a large negative eigenvalue.
-fn raised_to_floor(lower: Square, floor: F64) -> Square fails Problem {
+fn raised_to_floor(take lower: Square, floor: F64) -> Square fails Problem {
+  // Huge rows that are singular could cancel to an eigenvalue of exactly 0, and their rounding
+  // would then be taken for a small row's variance. The margin keeps that eigenvalue clear of 0.
+  margin = cholesky.margin(lower.size)
+  for i in 0..lower.size {
+    if lower.get(i, i) > 0.0 { lower.set(i, i, lower.get(i, i) * (1.0 + margin)) }
+  }
+
+  if not lower.is_finite() { fail :out_of_range }
+
   spectrum = Spectrum.of(lower)
   var raised = spectrum.axes.outer_sum(spectrum.values.map(value => max(value - floor, 0.0)))
 
   // The headroom keeps rounding from taking the result back under the floor. It also gets it
   // through the positivity check, if the floor is too small to show beside the diagonal.
-  headroom = 1.0 + 2.0 * cholesky.margin(lower.size)
+  headroom = 1.0 + 2.0 * margin
   for i in 0..lower.size { raised.set(i, i, (raised.get(i, i) + floor) * headroom) }
   raised
 }

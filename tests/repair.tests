@@ -34,7 +34,7 @@ test "a thin matrix that's a third short of the floor is raised" {
 }
 
 test "a matrix with nothing above the floor becomes the floor" {
-  rows = diagonal([each(0.0, -1e20, -1e308, 0.1), 0.0])
+  rows = diagonal([each(0.0, -1e20, -1e308, -F64.max_value(), 0.1), 0.0])
   expect gap(repair(rows, 0.5).rows(), diagonal([0.5, 0.5])) < 1e-14
 }
 
@@ -65,6 +65,7 @@ test "what can't be repaired is refused" {
   })
 
   expect repair([[1.7e308, 1.79e308], [1.79e308, 1.7e308]], 1e308) fails :out_of_range
+  expect repair(diagonal([F64.max_value(), 0.0]), 1.0) fails :out_of_range
 }
 
 test "a matrix that exactly touches the floor is untouched" (seed: u32, size: SmallSize) {
