@@ -9,6 +9,8 @@ type Route = affine_invariant(Pair) | log_euclidean(Square, Square) | log_choles
 pub fn blend(a: Matrix, b: Matrix, fraction: F64, method: Method = :affine_invariant) -> Matrix
     fails Problem {
   claim if succeeds { has_determinant_between(result, a, b) }
+  claim if succeeds and fraction == 0.0 { identical(result, a) }
+  claim if succeeds and fraction == 1.0 { identical(result, b) }
 
   path(a, b, method).at(fraction)
 }
