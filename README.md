@@ -56,10 +56,11 @@ Leave `method` out for the accurate one. Distances by different methods can't be
 The times are for 3 by 3 and 200 by 200 matrices on one core, from bench/main.stet. For log-Euclidean distances among many matrices, take each `log()` once and use `distance_to`.
 
 ## Rounding
-- **The positivity check keeps a margin.** With the diagonal scaled to ones, the smallest eigenvalue of an n by n matrix has to exceed about (n + 1)² × 2.2e-16. `is_at_least` forgives the same share of each diagonal entry. So does repair's floor, but never more than a millionth of the floor.
+- **The positivity check keeps a margin.** With the diagonal scaled to ones, the smallest eigenvalue of an n by n matrix has to exceed about (n + 1)² × 2.2e-16. `is_at_least` forgives the same share of each diagonal entry, which for the very thinnest matrices is a shortfall of up to half. Repair's floor forgives it too, but never more than a millionth of the floor.
+- **Repair's "nearest" adds up the changes to all the entries, so the largest rows rule it.** A covariance that's only singular keeps each row's digits. If it's truly indefinite and its rows are in very different units, the small rows can change a great deal, so scale it to correlations first.
 - **Each matrix has a `log_determinant_error`.** It's about 1e-14 for a small, round matrix, and grows as a tilted one gets thinner, to 3e-9 at a correlation of 0.999999. It's 4(n + 1) × 2.2e-16 × (t + s), but never over 0.5. Here t is the trace of the inverse once the diagonal is scaled to ones, and s adds up the sizes of the logarithms of the Cholesky pivots. Below, "within rounding" means the blend's error plus the input's.
 - **Correlations are only known to about 1e-16, and some calls magnify that.** A log-Euclidean blend or mean, or a power beyond ±1, can pull two variances further apart than they were in an input. If their ratio grows by 1e20, the error grows by up to 1e10, and past 1e32 the answer can be valid but have no right digits. Log-Cholesky does the same when a variance shrinks by that much. The accurate method doesn't, so use it for inputs whose scales differ greatly.
-- **`:out_of_range` means that floats can't hold the work.** An answer overflowed, underflowed or was too thin to pass the check, or eigenvalues spanned over 570 powers of ten. The faster methods meet this sooner than the accurate one, when the inputs' scales differ greatly.
+- **`:out_of_range` means that floats can't hold the work.** An answer overflowed, underflowed or was too thin to pass the check, or eigenvalues spanned over 570 powers of ten. The faster methods meet this sooner than the accurate one, when the inputs' scales differ greatly. Log-Cholesky can meet it with 20 correlated rows, if one matrix is just 10,000 times the size of the other.
 
 ## What's proved, and what isn't
 Proved, at every size, for calls that return:
@@ -68,7 +69,7 @@ Proved, at every size, for calls that return:
 - No `Matrix` can exist that hasn't passed the positivity check, and `Matrix.of` accepts all that pass. The margin is at least n(n + 1) × 2.2e-16, twice the textbook bound on a factorization's rounding. That the check applies it rightly is only tested.
 - If symmetric rows pass repair's test of the floor, repair succeeds and returns your own entries. That the test recognizes every valid matrix that meets the floor is only tested.
 - A matrix's log determinant and its error were computed from its own entries, and the error is at most 0.5. So "within rounding" never excuses more than a factor of e in a computed determinant. That it's usually far smaller is only tested.
-- A path's points at 0 and 1 are exactly its ends. That they aren't refused is only tested.
+- A blend or a path's point at 0 or 1 is exactly that end, unless the call fails. It does fail if the path as a whole is out of range.
 
 Checked on every call, with a proof that no answer skips the check:
 - The computed log determinant of a blend or a mean is between its inputs', within rounding.
@@ -79,4 +80,4 @@ Only tested:
 - That the margin and the stated errors are no larger than this page says, at those same sizes.
 - That the answers are accurate, against 60-digit references and the equations that define them, with eigenvalues that span 12 powers of ten and rows in very different units.
 - That answers are right for entries from anywhere among the floats, up to 4 by 4, against a model with 4,608-bit numbers. These tests allow for thinness and for the magnification above, so they say little where either leaves no right digits.
-- That the iterations converge, that reasonable inputs aren't refused, and that extreme ones don't panic.
+- That the iterations converge, even with many equal eigenvalues in mixed units, that reasonable inputs aren't refused, and that extreme ones don't panic.
