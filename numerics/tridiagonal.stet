@@ -27,7 +27,7 @@ pub fn spectrum(take lower: Square) -> Spectrum fails Problem {
 // it. `couplings[k]` joins rows k and k + 1.
 type Band { axes: Square, diagonal: List<F64>, couplings: List<F64> }
 
-// Clears one column at a time by Householder's reflection, and keeps the mirror's normal there.
+// Clears one column at a time by Householder's reflection, and then multiplies the reflections.
 simd fn Band.of(take work: Square) -> Band {
   size = work.size
   var couplings = List<F64>(), normals = List<List<F64>>()
@@ -78,12 +78,18 @@ fn make_normal(edit vector: [F64]) -> F64 {
 fn Band.split_off(edit self, last: Int) fails Problem {
   for _ in 0..max_steps {
     var first = last
-    while first > 0 and @couplings[first - 1].abs() > negligible { first -= 1 }
+    while first > 0 and @is_joined(first - 1) { first -= 1 }
     if first == last { return }
     @step(first, last)
   }
 
   fail :no_convergence
+}
+
+// Whether rows k and k + 1 are joined by more than rounding. A coupling that's too small to show
+// beside their diagonal entries would only be passed back and forth, if those are equal.
+fn Band.is_joined(self, k: Int) -> Bool {
+  @couplings[k].abs() > negligible + F64.epsilon() * (@diagonal[k].abs() + @diagonal[k + 1].abs())
 }
 
 // One implicit QR step with Wilkinson's shift (Golub and Van Loan, Matrix Computations, section

@@ -27,3 +27,9 @@ test "the axes are perpendicular, and rebuild the matrix" (seed: u32, size: Rows
 test "an entry that isn't finite is refused" {
   expect spectrum(Square.diagonal([1.0, each(F64.nan(), F64.infinity())])) fails :out_of_range
 }
+
+test "equal eigenvalues settle, even if they're joined by less than their last digit" {
+  var band = Band { axes: Square.identity(2), diagonal: [3.0, 3.0], couplings: [1e-16] }
+  band.split_off(1)
+  expect band.diagonal == [3.0, 3.0]
+}
