@@ -13,6 +13,11 @@ pub type Problem =
   | bad_weight(Int)
   | no_positive_weight
   | bad_floor
+  | bad_correlation_floor
+  | bad_variance(Int)
+  | no_such_row(Int)
+  | repeated_row(Int)
+  | unkeepable_group(Int)
   | out_of_range
   | no_convergence
   | determinant_drifted
@@ -36,6 +41,12 @@ Problem is Shown {
       :bad_weight(i) => "weight {i} is negative or isn't finite"
       :no_positive_weight => "at least one weight must be above 0"
       :bad_floor => "a floor must be finite and above 0"
+      :bad_correlation_floor => "a floor for correlations must be above 0 and at most 1"
+      :bad_variance(row) => "the diagonal entry of row {row} must be above 0"
+      :no_such_row(row) => "a trusted group names row {row}, which the matrix doesn't have"
+      :repeated_row(row) => "row {row} appears twice among the trusted groups"
+      :unkeepable_group(i) =>
+        "group {i} can't be kept, since its own correlations break the floor or are too thin"
       :out_of_range => "the work needs a matrix that's too large, small or thin for 64-bit floats"
       :no_convergence => "the iteration didn't settle on an answer"
       :determinant_drifted => "rounding took the blend's determinant outside those of its inputs"

@@ -18,7 +18,7 @@ pub fn repair(rows: [List<F64>], floor: F64) -> Matrix fails Problem {
   claim if succeeds { result.symmetric.meets_floor(floor) }
 
   if not is_floor(floor) { fail :bad_floor }
-  symmetric = Symmetric(rows) catch :not_symmetric(_) { average_of_sides(rows) }
+  symmetric = symmetrized(rows)
   if symmetric.meets_floor(floor) { return Matrix.of(symmetric) }
   repaired = Matrix.of_computed(raised_to_floor(symmetric.lower, floor))
   if not repaired.symmetric.meets_floor(floor) { fail :out_of_range }
@@ -30,6 +30,10 @@ fn is_floor(floor: F64) -> Bool { floor > 0.0 and floor.is_finite() }
 // Whether it passes the positivity check, and no eigenvalue is below the floor beyond rounding.
 fn Symmetric.meets_floor(self, floor: F64) -> Bool {
   @is_positive() and cholesky.meets_floor(@lower, floor)
+}
+
+fn symmetrized(rows: [List<F64>]) -> Symmetric fails Problem {
+  Symmetric(rows) catch :not_symmetric(_) { average_of_sides(rows) }
 }
 
 fn average_of_sides(rows: [List<F64>]) -> Symmetric {

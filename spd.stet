@@ -3,10 +3,11 @@
 
 pub module
 
-part symmetric, matrix, powers, distance, paths, means, order, repair
+part symmetric, matrix, powers, distance, paths, means, order, repair, correlations
 
 import ./numerics/average
 import ./numerics/cholesky
+import ./numerics/completion { Completion }
 import ./numerics/eigen { Spectrum }
 import ./numerics/karcher
 import ./numerics/pair { Pair }

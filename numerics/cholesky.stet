@@ -39,13 +39,25 @@ const max_shortfall = 1e-6
 
 // Whether no eigenvalue is below the floor beyond rounding, where the matrix has passed the check.
 pub fn meets_floor(lower: Square, floor: F64) -> Bool {
-  floors = Square.diagonal(List.filled(lower.size, floor))
-  if is_positive(lower.minus(floors)) { return true }
-  if not is_at_least(lower, floors) { return false }
+  meets_floors(lower, List.filled(lower.size, floor))
+}
+
+// The same for the matrix's correlations. Those would be rounded, so each row gets a floor in its
+// own units instead. Balancing the rows first keeps that from underflowing.
+pub fn meets_correlation_floor(lower: Square, floor: F64) -> Bool {
+  balanced = scaled(lower, balancing_scales(lower))
+  meets_floors(balanced, List.filled_by(lower.size, i => floor * balanced.get(i, i)))
+}
+
+fn meets_floors(lower: Square, floors: [F64]) -> Bool {
+  least = Square.diagonal(floors)
+  if is_positive(lower.minus(least)) { return true }
+  if not is_at_least(lower, least) { return false }
 
   // That's a tie within the margin, but a thin matrix's margin can be as large as half the floor.
   scales = balancing_scales(lower)
-  lowest = scales.map(scale => floor * scale * scale * (1.0 - max_shortfall))
+  lowest =
+    List.filled_by(lower.size, i => floors[i] * scales[i] * scales[i] * (1.0 - max_shortfall))
   doubled.is_positive_after(scaled(lower, scales), lowest)
 }
 

@@ -1,0 +1,92 @@
+part of spd
+
+// Returns the matrix whose correlations are nearest to those of `rows`, among those that keep the
+// diagonal and have no eigenvalue of their correlations below `floor`. Each of the `trusted` groups
+// lists some rows, and the entries that join two rows of one group are kept too. If the rows
+// already meet the floor, they come back untouched.
+pub fn repair_correlations(rows: [List<F64>], floor: F64, trusted: [List<Int>] = []) -> Matrix
+    fails Problem {
+  if not (0.0 < floor <= 1.0) { fail :bad_correlation_floor }
+  given = symmetrized(rows)
+  for row in 0..given.size() {
+    if not (given.get(row, row) > 0.0) { fail :bad_variance(row) }
+  }
+
+  labels = labels_of(trusted, given.size())
+  if given.meets_correlation_floor(floor) { return Matrix.of(given) }
+  check_groups(given, labels, trusted.size, floor)
+  Matrix.of(completed(given, labels, floor))
+}
+
+// Returns each row's group, as its place in the list. A row that's in none gets a negative label of
+// its own.
+fn labels_of(trusted: [List<Int>], size: Size) -> List<Int> fails Problem {
+  var labels = List.filled_by(size, row => -1 - row)
+  for place, group in trusted {
+    for row in group {
+      if not (0 <= row < size) { fail :no_such_row(row) }
+      if labels[row] >= 0 { fail :repeated_row(row) }
+      labels[row] = place
+    }
+  }
+
+  labels
+}
+
+// Whether it passes the positivity check, and no eigenvalue of its correlations is below the floor
+// beyond rounding.
+fn Symmetric.meets_correlation_floor(self, floor: F64) -> Bool {
+  @is_positive() and cholesky.meets_correlation_floor(@lower, floor)
+}
+
+// The groups can be kept just if they meet the floor with zeros in all the other entries.
+fn check_groups(given: Symmetric, labels: [Int], count: Size, floor: F64) fails Problem {
+  places = List.filled_by(count, place => place)
+  keepable = places.partition_point(last => {
+    so_far =
+      List.filled_by(labels.size, row => if labels[row] <= last { labels[row] } else { -1 - row })
+    given.with_free_entries(so_far, (_, _) => 0.0).meets_correlation_floor(floor)
+  })
+
+  if keepable < count { fail :unkeepable_group(keepable) }
+}
+
+// Replaces the entries that join rows with different labels, and no others.
+fn Symmetric.with_free_entries(self, labels: [Int], entry: fn(Int, Int) -> F64) -> Symmetric {
+  lower = Square.lower(@size(), (row, column) => {
+    if labels[row] == labels[column] { @lower.get(row, column) } else { entry(row, column) }
+  })
+
+  Symmetric { lower }
+}
+
+// The nearest matrix only touches the floor, so its free entries are shrunk by a tiny share, to
+// leave room for their rounding. The first of these nearly always does, and the last is under 1e-4.
+const shrinks = List.filled_by(40, k => 1e-10 * F64(1.4).powi(k))
+
+// Returns the nearest matrix that meets the floor, where the groups have passed their check.
+fn completed(given: Symmetric, labels: [Int], floor: F64) -> Symmetric fails Problem {
+  roots = List.filled_by(given.size(), i => given.get(i, i).sqrt())
+  correlations = Square.lower(given.size(), (i, j) => given.get(i, j) / roots[i] / roots[j])
+  if not correlations.is_finite() { fail :out_of_range }
+  found = Completion.of(correlations, labels, floor)
+  for shrink in shrinks {
+    // If two groups touch a tiny floor, twin rows in one may need exactly equal correlations with
+    // the other. So each share gets a second try, with fewer digits.
+    for grain in [0.0, F64(1).ldexp(shrink.frexp().1 - 12)] {
+      repaired = given.with_free_entries(labels, (i, j) => {
+        rounded(found.correlations.get(i, j) * (1.0 - shrink), grain) * roots[i] * roots[j]
+      })
+
+      if repaired.meets_correlation_floor(floor) { return repaired }
+    }
+  }
+
+  // Only a group that's within a rounding error of failing its check leaves so little room.
+  if found.thinnest >= 0 { fail :unkeepable_group(found.thinnest) }
+  fail :out_of_range
+}
+
+fn rounded(x: F64, grain: F64) -> F64 {
+  if grain == 0.0 { x } else { (x / grain).round() * grain }
+}

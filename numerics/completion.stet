@@ -1,0 +1,50 @@
+// The nearest correlations that meet a floor, given those within some groups of rows.
+//
+// Taking the floor off the diagonal has to leave a semidefinite matrix. Along a group's own axes,
+// its part of that is diagonal. An axis with nothing above the floor can't be correlated with
+// anything, so it's left out of the search, which would never settle otherwise.
+
+import ../problem { Problem }
+import ./cholesky
+import ./eigen { Spectrum }
+import ./nearest { Goal }
+import ./square { Square }
+
+pub data Completion {
+  // Only the entries that join different groups mean anything.
+  correlations: Square,
+  // The label of the group that has the smallest eigenvalue.
+  thinnest: Int,
+}
+
+// Takes the lower triangle of the correlations. Rows are in the same group if their labels are
+// equal.
+pub fn Completion.of(given: Square, labels: [Int], floor: F64) -> Completion fails Problem {
+  size = given.size
+
+  // Jacobi's method never mixes separate groups, so axis k lies within the group of row k.
+  own = Spectrum.of(nearest.within_groups(given, labels))
+
+  // The aim is a little high, since those eigenvalues are rounded.
+  aim = max(floor, cholesky.margin(size)) + 16.0 * F64(size) * F64.epsilon()
+  order = List.filled_by(size, k => k).sorted_by(k => -own.values[k])
+  roomy = order.filter(k => own.values[k] > aim)
+  turned = own.axes.transposed().times(given.mirrored()).times(own.axes)
+  goal = Goal {
+    target: Square.lower(roomy.size, (i, j) => turned.get(roomy[i], roomy[j])).mirrored(),
+    diagonal: roomy.map(k => own.values[k] - aim),
+    labels: roomy.map(k => labels[k]),
+  }
+
+  found = goal.solve()
+  var answer = Square.zero(size)
+  for j in 0..roomy.size {
+    for i in j + 1..roomy.size {
+      answer.set(roomy[i], roomy[j], found.get(i, j))
+      answer.set(roomy[j], roomy[i], found.get(i, j))
+    }
+  }
+
+  correlations = own.axes.times(answer).times(own.axes.transposed())
+  Completion { correlations, thinnest: labels[order[size - 1]] }
+}
