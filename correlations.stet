@@ -71,11 +71,13 @@ fn completed(given: Symmetric, labels: [Int], floor: F64) -> Symmetric fails Pro
   if not correlations.is_finite() { fail :out_of_range }
   found = Completion.of(correlations, labels, floor)
   for shrink in shrinks {
+    shrunk = found.shrunk(shrink)
+
     // If two groups touch a tiny floor, twin rows in one may need exactly equal correlations with
     // the other. So each share gets a second try, with fewer digits.
     for grain in [0.0, F64(1).ldexp(shrink.frexp().1 - 12)] {
       repaired = given.with_free_entries(labels, (i, j) => {
-        rounded(found.correlations.get(i, j) * (1.0 - shrink), grain) * roots[i] * roots[j]
+        rounded(shrunk.get(i, j), grain) * roots[i] * roots[j]
       })
 
       if repaired.meets_correlation_floor(floor) { return repaired }

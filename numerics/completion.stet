@@ -10,11 +10,12 @@ import ./eigen { Spectrum }
 import ./nearest { Goal }
 import ./square { Square }
 
-pub data Completion {
-  // Only the entries that join different groups mean anything.
-  correlations: Square,
+pub type Completion {
+  // The groups' own axes, and the answer along them.
+  axes: Square,
+  answer: Square,
   // The label of the group that has the smallest eigenvalue.
-  thinnest: Int,
+  pub readonly thinnest: Int,
 }
 
 // Takes the lower triangle of the correlations. Rows are in the same group if their labels are
@@ -45,6 +46,11 @@ pub fn Completion.of(given: Square, labels: [Int], floor: F64) -> Completion fai
     }
   }
 
-  correlations = own.axes.times(answer).times(own.axes.transposed())
-  Completion { correlations, thinnest: labels[order[size - 1]] }
+  Completion { axes: own.axes, answer, thinnest: labels[order[size - 1]] }
+}
+
+// Returns the correlations less a share of themselves. Only those that join different groups mean
+// anything. The share comes off first, so that each share is rounded differently all the way.
+pub fn Completion.shrunk(self, share: F64) -> Square {
+  @axes.times(@answer.with_scaled_columns(_ => 1.0 - share)).times(@axes.transposed())
 }

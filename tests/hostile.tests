@@ -44,3 +44,12 @@ test "whatever is made from arbitrary entries is valid" (entries: [[F64; 3]; 3],
   expect_valid(() => spd.repair(rows_by(3, (i, j) => entries[i][j]), floor.abs()))
   expect_valid(() => Symmetric(rows_by(3, (i, j) => entries[max(i, j)][min(i, j)])).exp())
 }
+
+test "whatever is repaired with extreme variances and arbitrary entries is valid" (
+  shape: Shape,
+  entry: F64,
+) {
+  var rows = shape.rows()
+  rows[2][0] = each(entry, 2.0 * rows[0][0].sqrt() * rows[2][2].sqrt())
+  expect_valid(() => spd.repair_correlations(rows, each(5e-324, 0.4), [[0, 1]]))
+}
