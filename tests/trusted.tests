@@ -4,7 +4,7 @@ import math
 import random { Rng }
 import spd { Matrix, repair_correlations }
 import ./exact
-import ./samples { MediumSize, Rows, SmallSize, diagonal, in_mixed_units, margin, rows_by }
+import ./samples { MediumSize, Rows, SmallSize, diagonal, in_mixed_units, margin, rows_by, spread }
 
 type Groups = List<List<Int>>
 
@@ -110,4 +110,82 @@ test "a table is untouched if it meets the floor, and its group is refused if it
     expect repair_correlations(rows, floor, [all]) fails :unkeepable_group(0)
     expect_promises(rows, floor, [])
   }
+}
+
+// The accuracy that's promised for these groups.
+fn tolerance(correlations: Rows, floor: F64, groups: Groups) -> F64 {
+  is_thin = groups.any(group => {
+    own = rows_by(group.size, (i, j) => correlations[group[i]][group[j]])
+    group.size > 1 and not exact.exceeds(own, floors_of(own, floor + 0.01))
+  })
+
+  if is_thin { 1e-3 } else { 1e-6 }
+}
+
+fn expect_nearest(correlations: Rows, floor: F64, groups: Groups, expected: Rows, units: [F64]) {
+  rows = rows_by(units.size, (i, j) => correlations[i][j] * (units[i] * units[j]))
+  repaired = repair_correlations(rows, floor, groups)
+  allowed = tolerance(correlations, floor, groups)
+  for i in 0..units.size {
+    for j in 0..i {
+      expect (repaired.get(i, j) / units[i] / units[j]).is_near(expected[i][j], allowed)
+    }
+  }
+}
+
+// Take a table that touches the floor in some directions, and push it further down in just those.
+// It's then the nearest valid one to the result, whichever of its entries are put back and kept.
+test "the nearest table is found, where it was chosen first" (
+  seed: u32,
+  small: SmallSize,
+  medium: MediumSize,
+) {
+  var rng = random.new(seed)
+  size = if rng.chance(0.8) { small } else { medium }
+  floor = each(1e-7, 0.3, 0.9999)
+  groups = random_groups(edit rng, size)
+  nearest = random_table(edit rng, size, [List.filled_by(size, row => row)], floor)
+  touching = Matrix(nearest).axes().filter(axis => axis.value < floor + 1e-13)
+  pushes = touching.map(_ => F64(1e-4).pow(rng.float()))
+  given = rows_by(size, (i, j) => {
+    if is_kept(groups, i, j) { return nearest[i][j] }
+    nearest[i][j] - math.sum_of_pairs(touching, pushes, (axis, push) => {
+      push * (axis.direction[i] * axis.direction[j])
+    })
+  })
+
+  expect_nearest(given, floor, groups, nearest, spread(edit rng, size, 100.0))
+}
+
+// A slow model for a table whose rows are all trusted but the last. That row has to lie within an
+// ellipsoid along the others' axes, and the nearest point of one can be found by bisection.
+fn nearest_last_row(given: Rows, floor: F64) -> List<F64> {
+  last = given.size - 1
+  axes = Matrix(rows_by(last, (i, j) => given[i][j])).axes().filter(axis => axis.value > floor)
+  parts = axes.map(axis => math.dot(axis.direction, given[last][..last]))
+  var low = 0.0, high = 1e4
+  for _ in 0..100 {
+    middle = 0.5 * (low + high)
+    reach = math.sum_of_pairs(axes, parts, (axis, along) => {
+      (axis.value - floor) * (along / (axis.value - floor + middle)).powi(2)
+    })
+
+    if reach > 1.0 - floor { low = middle } else { high = middle }
+  }
+
+  List.filled_by(last, i => math.sum_of_pairs(axes, parts, (axis, along) => {
+    axis.direction[i] * along * (axis.value - floor) / (axis.value - floor + high)
+  }))
+}
+
+test "a row that's added to a trusted table goes where a slow model says" (
+  seed: u32,
+  size: SmallSize,
+) {
+  var rng = random.new(seed)
+  groups: Groups = [List.filled_by(size, row => row)]
+  given = random_table(edit rng, size + 1, groups, 0.1 + each(0.0, 1e-11, 1e-7, 1e-4, 0.011))
+  var expected = copy given
+  expected[size] = nearest_last_row(given, 0.1) + [1.0]
+  expect_nearest(given, 0.1, groups, expected, spread(edit rng, size + 1, 100.0))
 }
