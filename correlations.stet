@@ -6,24 +6,85 @@ part of spd
 // already meet the floor, they come back untouched.
 pub fn repair_correlations(rows: [List<F64>], floor: F64, trusted: [List<Int>] = []) -> Matrix
     fails Problem {
+  claim if succeeds {
+    result.size() == rows.size and every i in 0..rows.size { result.get(i, i) == rows[i][i] }
+  }
+
+  claim if succeeds {
+    every group in trusted {
+      every i in group {
+        every j in group {
+          result.get(i, j) == mirrored_average(rows, max(i, j), min(i, j))
+        }
+      }
+    }
+  }
+
+  claim if succeeds { result.symmetric.meets_correlation_floor(floor) }
+  claim if is_well_formed(rows)
+      and 0.0 < floor <= 1.0
+      and (every i in 0..rows.size { rows[i][i] > 0.0 })
+      and are_groups(trusted, rows.size)
+      and Symmetric(rows).meets_correlation_floor(floor) {
+    succeeds and has_entries(result.symmetric, rows)
+  }
+
+  claim if succeeds { 0.0 < floor <= 1.0 and are_groups(trusted, rows.size) }
+
   if not (0.0 < floor <= 1.0) { fail :bad_correlation_floor }
   given = symmetrized(rows)
-  for row in 0..given.size() {
-    if not (given.get(row, row) > 0.0) { fail :bad_variance(row) }
+  for row in 0..rows.size {
+    if not (rows[row][row] > 0.0) { fail :bad_variance(row) }
   }
 
   labels = labels_of(trusted, given.size())
   if given.meets_correlation_floor(floor) { return Matrix.of(given) }
   check_groups(given, labels, trusted.size, floor)
-  Matrix.of(completed(given, labels, floor))
+  repaired = completed(given, labels, floor)
+  prove every i in 0..rows.size { identical(repaired.get(i, i), given.get(i, i)) }
+  Matrix.of(repaired)
 }
 
 // Returns each row's group, as its place in the list. A row that's in none gets a negative label of
 // its own.
 fn labels_of(trusted: [List<Int>], size: Size) -> List<Int> fails Problem {
+  claim succeeds == are_groups(trusted, size)
+  claim if succeeds {
+    result.size == size and every place in 0..trusted.size {
+      every row in trusted[place] { result[row] == place }
+    }
+  }
+
   var labels = List.filled_by(size, row => -1 - row)
   for place, group in trusted {
-    for row in group {
+    invariant labels.size == size and are_groups(trusted[..place], size)
+    invariant every p in 0..place {
+      every r in trusted[p] { labels[r] == p }
+    }
+
+    invariant every r in 0..size {
+      if labels[r] >= 0 { labels[r] < place and trusted[labels[r]].has(r) }
+    }
+
+    for at, row in group {
+      invariant labels.size == size
+      invariant every p in 0..place {
+        every r in trusted[p] { labels[r] == p }
+      }
+
+      invariant every k in 0..at {
+        0 <= group[k] < size
+          and labels[group[k]] == place
+          and every l in 0..k { group[l] != group[k] }
+      }
+
+      invariant every r in 0..size {
+        if labels[r] >= 0 {
+          (labels[r] < place and trusted[labels[r]].has(r))
+            or (labels[r] == place and group[..at].has(r))
+        }
+      }
+
       if not (0 <= row < size) { fail :no_such_row(row) }
       if labels[row] >= 0 { fail :repeated_row(row) }
       labels[row] = place
@@ -53,6 +114,10 @@ fn check_groups(given: Symmetric, labels: [Int], count: Size, floor: F64) fails 
 
 // Replaces the entries that join rows with different labels, and no others.
 fn Symmetric.with_free_entries(self, labels: [Int], entry: fn(Int, Int) -> F64) -> Symmetric {
+  require labels.size == @size()
+
+  claim keeps_groups(result, self, labels)
+
   lower = Square.lower(@size(), (row, column) => {
     if labels[row] == labels[column] { @lower.get(row, column) } else { entry(row, column) }
   })
@@ -66,6 +131,12 @@ const shrinks = List.filled_by(40, k => 1e-10 * F64(1.4).powi(k))
 
 // Returns the nearest matrix that meets the floor, where the groups have passed their check.
 fn completed(given: Symmetric, labels: [Int], floor: F64) -> Symmetric fails Problem {
+  require labels.size == given.size()
+
+  claim if succeeds {
+    result.meets_correlation_floor(floor) and keeps_groups(result, given, labels)
+  }
+
   roots = List.filled_by(given.size(), i => given.get(i, i).sqrt())
   correlations = Square.lower(given.size(), (i, j) => given.get(i, j) / roots[i] / roots[j])
   if not correlations.is_finite() { fail :out_of_range }
@@ -91,4 +162,29 @@ fn completed(given: Symmetric, labels: [Int], floor: F64) -> Symmetric fails Pro
 
 fn rounded(x: F64, grain: F64) -> F64 {
   if grain == 0.0 { x } else { (x / grain).round() * grain }
+}
+
+// The claims are written in these terms, which are never compiled.
+
+// Whether every row number is in range, and none appears twice.
+spec fn are_groups(trusted: [List<Int>], size: Int) -> Bool {
+  every p in 0..trusted.size {
+    every k in 0..trusted[p].size {
+      0 <= trusted[p][k] < size
+        and (every l in 0..k { trusted[p][l] != trusted[p][k] })
+        and every q in 0..p { not trusted[q].has(trusted[p][k]) }
+    }
+  }
+}
+
+spec fn keeps_groups(repaired: Symmetric, given: Symmetric, labels: [Int]) -> Bool {
+  repaired.size() == given.size() == labels.size and every j in 0..given.size() {
+    every i in j..given.size() {
+      if labels[i] == labels[j] { identical(repaired.get(i, j), given.get(i, j)) }
+    }
+  }
+}
+
+spec fn mirrored_average(rows: [List<F64>], i: Int, j: Int) -> F64 {
+  if rows[i][j] == rows[j][i] { rows[i][j] } else { 0.5 * rows[i][j] + 0.5 * rows[j][i] }
 }

@@ -33,6 +33,18 @@ fn Symmetric.meets_floor(self, floor: F64) -> Bool {
 }
 
 fn symmetrized(rows: [List<F64>]) -> Symmetric fails Problem {
+  claim if succeeds {
+    every i in 0..rows.size { result.get(i, i) == rows[i][i] }
+  }
+
+  claim if succeeds {
+    result.size() == rows.size
+      and (every entries in rows { entries.size == rows.size })
+      and every j in 0..rows.size {
+        every i in j..rows.size { result.get(i, j) == mirrored_average(rows, i, j) }
+      }
+  }
+
   Symmetric(rows) catch :not_symmetric(_) { average_of_sides(rows) }
 }
 
