@@ -58,16 +58,8 @@ fn labels_of(trusted: [List<Int>], size: Size) -> List<Int> fails Problem {
   var labels = List.filled_by(size, row => -1 - row)
   for place, group in trusted {
     invariant labels.size == size and are_groups(trusted[..place], size)
-    invariant every p in 0..place {
-      every r in trusted[p] { labels[r] == p }
-    }
-
-    invariant every r in 0..size {
-      if labels[r] >= 0 { labels[r] < place and trusted[labels[r]].has(r) }
-    }
 
     for at, row in group {
-      invariant labels.size == size
       invariant every p in 0..place {
         every r in trusted[p] { labels[r] == p }
       }
