@@ -1,7 +1,7 @@
 # Notes
 
 ## Open questions
-None.
+- **What should `repair_correlations` do if it can't round the nearest table to floats that meet the floor?** A millionth of a floor of 1e-10 or less is under an entry's last digit. So if several trusted groups touch such a floor to that digit, few tables of floats fit, and the 80 that it tries occasionally all miss. It's meant to answer, but meeting the floor must always hold, so it fails and names the thinnest group. It does the same for a group that passes its own check only by luck of rounding. It could instead shrink the other correlations further, as far as 0, which always fits but isn't the nearest.
 
 ## Rules that must always hold
 1. Every matrix that I get back is exactly symmetric.
@@ -31,5 +31,6 @@ The rest:
 - `repair_correlations` returns the table with the least sum of squared changes to the correlations, to within 1e-6 in each. That's 0.001 if a trusted group's own smallest eigenvalue is within 0.01 of the floor.
 - It reports the first of these that's wrong: the floor, the rows, a variance that isn't above 0, a row number that's out of range or repeated, and a group that can't be kept. Bad row numbers are refused even if the table needs no repair. An empty group has no effect, but has a place in the list.
 - A group can't be kept if its own correlations break the floor or fail the positivity check. Both are judged with the rounding margin of the whole table.
-- Otherwise it answers, for correlations from -2 to 2 and variances from 1e-100 to 1e100. Beyond those it may fail openly.
+- Apart from the open question, it otherwise answers, for correlations from -2 to 2 and variances from 1e-100 to 1e100. Beyond those it may fail openly.
+- What it changes is then shrunk by a share of about 1e-10, so that rounding can't take it back under the floor. The share can grow to 5e-5 if a group touches a tiny floor.
 - A matrix has at least one row, and no largest size.

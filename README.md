@@ -32,6 +32,7 @@ A call that can't give a valid answer fails with a `spd.Problem`, which prints a
 |-|-|
 | `Matrix(rows)`, `Matrix.of(symmetric)` | Checks that the entries are finite, exactly symmetric and positive definite |
 | `repair(rows, floor)` | Returns the nearest symmetric matrix with no eigenvalue below the floor. It may change the diagonal |
+| `repair_correlations(rows, floor, trusted)` | Returns the matrix with the nearest correlations that meet the floor. It keeps the diagonal, and any `trusted` groups of rows |
 | `m.size()`, `m.get(i, j)`, `m.rows()` | Read the entries, counting from 0 |
 | `m.axes()`, `m.log_determinant` | The eigenvalues with their directions, and the determinant's logarithm |
 | `m.sqrt()`, `m.root(3)`, `m.power(-0.5)`, `m.inverse()` | Roots and powers |
@@ -43,6 +44,33 @@ A call that can't give a valid answer fails with a `spd.Problem`, which prints a
 | `mean(matrices, method)`, `weighted_mean(matrices, weights, method)` | The matrix with the least total squared distance to them. Only the weights' ratios matter |
 | `a.is_larger_than(b)` | Whether `a` is certainly larger in every direction |
 | `a.is_at_least(b)` | The same, but a tie within rounding counts |
+
+## Which repair
+Choose `repair_correlations` for a table of correlations or covariances whose variances you know, such as one that was estimated pair by pair or joined from several sources. Choose `repair` if the floor is in the matrix's own units, as with a least stiffness, or if the diagonal may be wrong too.
+
+```stet
+import local/spd
+
+fn main() {
+  rows: List<List<F64>> = [
+    [1.0, 0.9, 0.8, -0.3],
+    [0.9, 1.0, 0.1, 0.6],
+    [0.8, 0.1, 1.0, 0.7],
+    [-0.3, 0.6, 0.7, 1.0],
+  ]
+
+  // Rows 0 and 2 came from one source, and rows 3 and 1 from another.
+  mended = spd.repair_correlations(rows, 0.05, [[0, 2], [3, 1]])
+  Console.print("{mended.get(0, 0)} {mended.get(0, 2)} {mended.get(1, 3)}")  // 1 0.8 0.6
+  Console.print(mended.get(0, 1).to_fixed(4))  // 0.5373
+}
+```
+
+- **What's kept.** The diagonal comes back exactly, and so does each entry whose row and column are in the same group. A group lists row numbers from 0, in any order, and `trusted` can be left out. Mirrored entries that differ are averaged first.
+- **The floor** is the least eigenvalue of the correlations, so the rows' units make no difference. It's above 0 and at most 1. A table that already meets it comes back untouched, unless it's too thin to pass the positivity check.
+- **Accuracy.** Each correlation is within 1e-6 of the table that has the least sum of squared changes to them. That's 0.001 if a group's own smallest eigenvalue is within 0.01 of the floor, as when you trust a table that was repaired before.
+- **Time.** 200 rows take about 0.3 s on one core, or 0.4 to 1.7 s with groups (test/correlations.stet, built with `stet build`). The slowest of 900 awkward tables of that size took 7 s, with a floor of 0.999999. 30 rows take a few milliseconds, and 500 took up to 22 s.
+- **Failures.** It names a row whose variance isn't above 0, a row number that's out of range or repeated, and a group whose own correlations break the floor or are too thin to pass the positivity check at the full size. Otherwise it answers for correlations from -2 to 2 and variances from 1e-100 to 1e100, with one exception. If several groups are within a rounding error of a floor of about 1e-10 or less, it may find no floats that fit between them, and then names the thinnest. Halving the floor makes room.
 
 ## Methods
 Leave `method` out for the accurate one. Distances by different methods can't be compared.
@@ -56,8 +84,8 @@ Leave `method` out for the accurate one. Distances by different methods can't be
 The times are for 3 by 3 and 200 by 200 matrices on one core, from bench/main.stet. For log-Euclidean distances among many matrices, take each `log()` once and use `distance_to`.
 
 ## Rounding
-- **The positivity check keeps a margin.** With the diagonal scaled to ones, the smallest eigenvalue of an n by n matrix has to exceed about (n + 1)² × 2.2e-16. `is_at_least` forgives the same share of each diagonal entry, which for the very thinnest matrices is a shortfall of up to half. Repair's floor forgives it too, but never more than a millionth of the floor.
-- **Repair's "nearest" adds up the changes to all the entries, so the largest rows rule it.** A covariance that's only singular keeps each row's digits. If it's truly indefinite and its rows are in very different units, the small rows can change a great deal, so scale it to correlations first.
+- **The positivity check keeps a margin.** With the diagonal scaled to ones, the smallest eigenvalue of an n by n matrix has to exceed about (n + 1)² × 2.2e-16. `is_at_least` forgives the same share of each diagonal entry, which for the very thinnest matrices is a shortfall of up to half. Both repairs' floors forgive it too, but never more than a millionth of the floor.
+- **`repair`'s "nearest" adds up the changes to all the entries, so the largest rows rule it.** A covariance that's only singular keeps each row's digits. If it's truly indefinite and its rows are in very different units, the small rows can change a great deal, so use `repair_correlations`.
 - **Each matrix has a `log_determinant_error`.** It's about 1e-14 for a small, round matrix, and grows as a tilted one gets thinner, to 3e-9 at a correlation of 0.999999. It's 4(n + 1) × 2.2e-16 × (t + s), but never over 0.5. Here t is the trace of the inverse once the diagonal is scaled to ones, and s adds up the sizes of the logarithms of the Cholesky pivots. Below, "within rounding" means the blend's error plus the input's.
 - **Correlations are only known to about 1e-16, and some calls magnify that.** A log-Euclidean blend or mean, or a power beyond ±1, can pull two variances further apart than they were in an input. If their ratio grows by 1e20, the error grows by up to 1e10, and past 1e32 the answer can be valid but have no right digits. Log-Cholesky does the same when a variance shrinks by that much. The accurate method doesn't, so use it for inputs whose scales differ greatly.
 - **`:out_of_range` means that floats can't hold the work.** An answer overflowed, underflowed or was too thin to pass the check, or eigenvalues spanned over 570 powers of ten. The faster methods meet this sooner than the accurate one, when the inputs' scales differ greatly. Log-Cholesky can meet it with 20 correlated rows, if one matrix is just 10,000 times the size of the other.
@@ -67,16 +95,20 @@ Proved, at every size, for calls that return:
 - The rows of every `Matrix` and `Symmetric` are exactly symmetric.
 - `Symmetric(rows)` accepts just the rows that are square, finite, symmetric and not empty, and `Matrix(rows)` just those of them that pass the positivity check. Both hold the entries that you gave, except that a 0 and a -0 that mirror each other become the same.
 - No `Matrix` can exist that hasn't passed the positivity check, and `Matrix.of` accepts all that pass. The margin is at least n(n + 1) × 2.2e-16, twice the textbook bound on a factorization's rounding. That the check applies it rightly is only tested.
-- If symmetric rows pass repair's test of the floor, repair succeeds and returns your own entries. That the test recognizes every valid matrix that meets the floor is only tested.
+- If symmetric rows pass `repair`'s test of the floor, it succeeds and returns your own entries. That the test recognizes every valid matrix that meets the floor is only tested.
+- `repair_correlations` returns your variances and your trusted entries exactly, or their average where mirrored entries differ. It never accepts a floor outside its range, or a row number that's out of range or repeated.
+- If symmetric rows with positive variances pass its test of the floor, and the floor and row numbers are valid, it succeeds and returns your own entries. That this test recognizes every valid table that meets the floor is only tested.
 - A matrix's log determinant and its error were computed from its own entries, and the error is at most 0.5. So "within rounding" never excuses more than a factor of e in a computed determinant. That it's usually far smaller is only tested.
 - A blend or a path's point at 0 or 1 is exactly that end, unless the call fails. It does fail if the path as a whole is out of range.
 
 Checked on every call, with a proof that no answer skips the check:
 - The computed log determinant of a blend or a mean is between its inputs', within rounding.
-- What repair returns passes its test of the floor.
+- What either repair returns passes its test of the floor.
 
 Only tested:
 - That what passes the positivity check is truly positive definite, that comparisons and repair's floor are right, and that log determinants are within their stated errors. Random matrices up to 20 by 20 (6 by 6 for comparisons) are held to exact whole-number arithmetic. Matrices whose exact answers are known cover every size up to 40, and a few up to 257 (100 for repair).
+- That `repair_correlations` answers when it should, names the right row or group when it doesn't, and truly meets its floor. Random tables up to 20 by 20 are held to exact arithmetic.
+- That its answer is the nearest, against tables whose answers were chosen first, a slow model of adding one row, and one reference of 200 rows. The search stops when a bound on its error is under half the promise. With a group near the floor, it also stops once the answer has long stayed put, which is no guarantee.
 - That the margin and the stated errors are no larger than this page says, at those same sizes.
 - That the answers are accurate, against 60-digit references and the equations that define them, with eigenvalues that span 12 powers of ten and rows in very different units.
 - That answers are right for entries from anywhere among the floats, up to 4 by 4, against a model with 4,608-bit numbers. These tests allow for thinness and for the magnification above, so they say little where either leaves no right digits.

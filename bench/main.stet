@@ -34,6 +34,7 @@ fn time_size(size: Int) {
   report("check", () => Matrix(rows).get(0, 0))
   report("sqrt", () => a.sqrt().get(0, 0))
   report("repair", () => spd.repair(rows, 2.0).get(0, 0))
+  report("repair_correlations", () => spd.repair_correlations(rows, 0.9).get(0, size - 1))
   for method in Method.all {
     report("distance, {method.name}", () => spd.distance(a, b, method))
     report("blend, {method.name}", () => spd.blend(a, b, 0.3, method).get(0, 0))
