@@ -69,7 +69,7 @@ fn main() {
 - **What's kept.** The diagonal comes back exactly, and so does each entry whose row and column are in the same group. A group lists row numbers from 0, in any order, and `trusted` can be left out. Mirrored entries that differ are averaged first.
 - **The floor** is the least eigenvalue of the correlations, so the rows' units make no difference. It's above 0 and at most 1. A table that already meets it comes back untouched, unless it's too thin to pass the positivity check.
 - **Accuracy.** Each correlation is within 1e-6 of the table that has the least sum of squared changes to them. That's 0.001 if a group's own smallest eigenvalue is within 0.01 of the floor, as when you trust a table that was repaired before.
-- **Time.** 200 rows take about 0.3 s on one core, or 0.4 to 1.7 s with groups (test/correlations.stet, built with `stet build`). The slowest of 900 awkward tables of that size took 7 s, with a floor of 0.999999. 30 rows take a few milliseconds, and 500 took up to 22 s.
+- **Time.** 200 rows take about 0.3 s on one core, or 0.4 to 1.7 s with groups (test/correlations.stet, built with `stet build`). The slowest of 1,000 awkward tables of that size took 8 s, with a floor about a millionth under 1. 30 rows take a few milliseconds, and 500 took up to 22 s.
 - **Failures.** It names a row whose variance isn't above 0, a row number that's out of range or repeated, and a group whose own correlations break the floor or are too thin to pass the positivity check at the full size. Otherwise it answers for correlations from -2 to 2 and variances from 1e-100 to 1e100, with one exception. If several groups are within a rounding error of a floor of about 1e-10 or less, it may find no floats that fit between them, and then names the thinnest. Halving the floor makes room.
 
 ## Methods
