@@ -3,9 +3,14 @@ part of spd
 // Returns the matrix whose correlations are nearest to those of `rows`, among those that keep the
 // diagonal and have no eigenvalue of their correlations below `floor`. Each of the `trusted` groups
 // lists some rows, and the entries that join two rows of one group are kept too. If the rows
-// already meet the floor, they come back untouched.
-pub fn repair_correlations(rows: [List<F64>], floor: F64, trusted: [List<Int>] = []) -> Matrix
-    fails Problem {
+// already meet the floor, they come back untouched. Otherwise, if `decimals` is given, the entries
+// that aren't kept are rounded to that many, in a way that still meets the floor.
+pub fn repair_correlations(
+  rows: [List<F64>],
+  floor: F64,
+  trusted: [List<Int>] = [],
+  decimals: Int? = none,
+) -> Matrix fails Problem {
   claim if succeeds {
     result.size() == rows.size and every i in 0..rows.size { result.get(i, i) == rows[i][i] }
   }
@@ -23,24 +28,34 @@ pub fn repair_correlations(rows: [List<F64>], floor: F64, trusted: [List<Int>] =
   claim if succeeds { result.symmetric.meets_correlation_floor(floor) }
   claim if is_well_formed(rows)
       and 0.0 < floor <= 1.0
+      and are_decimals(decimals)
       and (every i in 0..rows.size { rows[i][i] > 0.0 })
       and are_groups(trusted, rows.size)
       and Symmetric(rows).meets_correlation_floor(floor) {
     succeeds and has_entries(result.symmetric, rows)
   }
 
-  claim if succeeds { 0.0 < floor <= 1.0 and are_groups(trusted, rows.size) }
+  claim if succeeds {
+    0.0 < floor <= 1.0 and are_decimals(decimals) and are_groups(trusted, rows.size)
+  }
 
   if not (0.0 < floor <= 1.0) { fail :bad_correlation_floor }
+  if decimals is some(count) and Places.of(count) is none { fail :bad_decimals }
   given = symmetrized(rows)
   for row in 0..rows.size {
     if not (rows[row][row] > 0.0) { fail :bad_variance(row) }
   }
 
   labels = labels_of(trusted, given.size())
-  if given.meets_correlation_floor(floor) { return Matrix.of(given) }
-  check_groups(given, labels, trusted.size, floor)
-  repaired = completed(given, labels, floor)
+  var repaired = copy given
+  if not given.meets_correlation_floor(floor) {
+    check_groups(given, labels, trusted.size, floor)
+    repaired = completed(given, labels, floor, is_draft: decimals is not none)
+  } else if decimals is none or given.rows() == rows {
+    return Matrix.of(given)
+  }
+
+  if decimals is some(places) { repaired = repaired.in_decimals(labels, floor, places) }
   prove every i in 0..rows.size { identical(repaired.get(i, i), given.get(i, i)) }
   Matrix.of(repaired)
 }
@@ -121,12 +136,14 @@ fn Symmetric.with_free_entries(self, labels: [Int], entry: fn(Int, Int) -> F64) 
 // leave room for their rounding. The first of these nearly always does, and the last is under 1e-4.
 const shrinks = List.filled_by(40, k => 1e-10 * F64(1.4).powi(k))
 
-// Returns the nearest matrix that meets the floor, where the groups have passed their check.
-fn completed(given: Symmetric, labels: [Int], floor: F64) -> Symmetric fails Problem {
+// Returns the nearest matrix that meets the floor, where the groups have passed their check. A
+// draft is going to be rounded again, so it may miss the floor if no floats are found that fit.
+fn completed(given: Symmetric, labels: [Int], floor: F64, is_draft: Bool) -> Symmetric
+    fails Problem {
   require labels.size == given.size()
 
   claim if succeeds {
-    result.meets_correlation_floor(floor) and keeps_groups(result, given, labels)
+    (is_draft or result.meets_correlation_floor(floor)) and keeps_groups(result, given, labels)
   }
 
   roots = List.filled_by(given.size(), i => given.get(i, i).sqrt())
@@ -145,6 +162,11 @@ fn completed(given: Symmetric, labels: [Int], floor: F64) -> Symmetric fails Pro
 
       if repaired.meets_correlation_floor(floor) { return repaired }
     }
+  }
+
+  if is_draft {
+    nearest = found.shrunk(0.0)
+    return given.with_free_entries(labels, (i, j) => nearest.get(i, j) * roots[i] * roots[j])
   }
 
   // Only a group that's within a rounding error of failing its check leaves so little room.
@@ -167,6 +189,10 @@ spec fn are_groups(trusted: [List<Int>], size: Int) -> Bool {
         and every q in 0..p { not trusted[q].has(trusted[p][k]) }
     }
   }
+}
+
+spec fn are_decimals(decimals: Int?) -> Bool {
+  if decimals is some(count) { 0 <= count <= 12 } else { true }
 }
 
 spec fn keeps_groups(repaired: Symmetric, given: Symmetric, labels: [Int]) -> Bool {

@@ -3,11 +3,12 @@
 
 pub module
 
-part symmetric, matrix, powers, distance, paths, means, order, repair, correlations
+part symmetric, matrix, powers, distance, paths, means, order, repair, correlations, decimals
 
 import ./numerics/average
 import ./numerics/cholesky
 import ./numerics/completion { Completion }
+import ./numerics/decimal { Places }
 import ./numerics/eigen { Spectrum }
 import ./numerics/karcher
 import ./numerics/pair { Pair }

@@ -44,15 +44,15 @@ fn floors_of(rows: Rows, floor: F64) -> Rows {
   diagonal(List.filled_by(rows.size, i => floor * rows[i][i]))
 }
 
-fn expect_promises(rows: Rows, floor: F64, groups: Groups) {
-  repaired = repair_correlations(rows, floor, groups).rows()
+fn expect_promises(rows: Rows, floor: F64, groups: Groups, decimals: Int? = none) {
+  repaired = repair_correlations(rows, floor, groups, decimals).rows()
   expect repaired == rows_by(rows.size, (i, j) => {
     if is_kept(groups, i, j) { rows[i][j] } else { repaired[j][i] }
   })
 
   expect exact.exceeds(repaired, floors_of(rows, floor * (1.0 - 1.000001e-6)))
   expect exact.exceeds_when_lifted(repaired, floors_of(rows, floor), 1.25 * margin(rows.size))
-  expect repair_correlations(repaired, floor, groups).rows() == repaired
+  expect repair_correlations(repaired, floor, groups, decimals).rows() == repaired
 }
 
 test "any table whose groups meet the floor is answered, and keeps them" (
@@ -109,6 +109,48 @@ test "a table is untouched if it meets the floor, and its group is refused if it
       or not exact.exceeds_when_lifted(rows, floors_of(rows, floor), 1.25 * margin(size)) {
     expect repair_correlations(rows, floor, [all]) fails :unkeepable_group(0)
     expect_promises(rows, floor, [])
+  }
+}
+
+// Prints the entries that aren't kept, and types them back in.
+fn retyped(rows: Rows, groups: Groups, decimals: Int) -> Rows {
+  rows_by(rows.size, (i, j) => {
+    if is_kept(groups, i, j) { return rows[i][j] }
+    typed = rows[i][j].to_fixed(decimals).to_float() else panic("it's a number")
+    if typed == 0.0 { 0.0 } else { typed }
+  })
+}
+
+// These tell 0 from -0.
+fn bits_of(rows: Rows) -> List<u64> { rows.flat_map(row => row.map(entry => entry.bits())) }
+
+type Decimals = Int where 0 <= it <= 12
+
+test "with decimals, any such table is answered, by the nearest ones if they meet the floor" (
+  seed: u32,
+  small: SmallSize,
+  medium: MediumSize,
+  decimals: Decimals,
+) {
+  var rng = random.new(seed)
+  size = if rng.chance(0.9) { small } else { medium }
+  (floor, least) = each((1e-300, 1e-12), (1e-8, 1e-8), (0.1, 0.1), (0.1, 0.2), (0.99999, 0.99999))
+  groups = random_groups(edit rng, size)
+  correlations = random_table(edit rng, size, groups, least)
+  rows = in_mixed_units(edit rng, correlations, [0.0, 2.0, 10.0, 100.0][rng.below(4)])
+  expect_promises(rows, floor, groups, decimals)
+
+  unrounded = repair_correlations(rows, floor, groups).rows()
+  repaired = repair_correlations(rows, floor, groups, decimals).rows()
+  if unrounded == rows {
+    expect repaired == rows
+    return
+  }
+
+  expect bits_of(repaired) == bits_of(retyped(repaired, groups, decimals))
+  nearest = retyped(unrounded, groups, decimals)
+  if exact.exceeds(nearest, floors_of(rows, max(floor, 2.0 * margin(size)))) {
+    expect repaired == nearest
   }
 }
 

@@ -1,0 +1,108 @@
+// The cases that were asked for with a number of decimals, and those where another rule outranks
+// it.
+
+import spd { Problem, repair_correlations }
+import ./samples { Rows, diagonal }
+
+const higham: Rows = [[1.0, 1.0, 0.0], [1.0, 1.0, 1.0], [0.0, 1.0, 1.0]]
+
+test "the answer is taken to the nearest decimals" {
+  repaired = repair_correlations(higham, 1e-9, decimals: 2)
+  expect repaired.rows() == [[1.0, 0.76, 0.16], [0.76, 1.0, 0.76], [0.16, 0.76, 1.0]]
+  expect repair_correlations(higham, 1e-9).get(0, 1).is_near(0.7606898, 1e-6)
+}
+
+test "the decimals are in each entry's own units" {
+  small: Rows = [[4.0, 12.5], [11.5, 9.0]]
+  expect repair_correlations(small, 0.13, decimals: 1).rows() == [[4.0, 5.2], [5.2, 9.0]]
+  expect repair_correlations(small, 0.13, decimals: 0).rows() == [[4.0, 5.0], [5.0, 9.0]]
+
+  large = repair_correlations([[400.0, -700.0], [-700.0, 900.0]], 0.0123, decimals: 1)
+  expect large.rows() == [[400.0, -592.6], [-592.6, 900.0]]
+}
+
+test "decimals go with trusted groups" {
+  rows: Rows = [
+    [1.0, 0.9, 0.8, -0.3],
+    [0.9, 1.0, 0.1, 0.6],
+    [0.8, 0.1, 1.0, 0.7],
+    [-0.3, 0.6, 0.7, 1.0],
+  ]
+  expect repair_correlations(rows, 0.1, [[0, 2], [3, 1]], 2).rows() == [
+    [1.0, 0.51, 0.8, 0.11],
+    [0.51, 1.0, 0.43, 0.6],
+    [0.8, 0.43, 1.0, 0.35],
+    [0.11, 0.6, 0.35, 1.0],
+  ]
+}
+
+test "a zero is never -0" {
+  rows: Rows = [[1.0, 1.2, -0.002], [1.2, 1.0, -0.002], [-0.002, -0.002, 1.0]]
+  repaired = repair_correlations(rows, 0.107, decimals: 2).rows()
+  expect repaired == [[1.0, 0.89, 0.0], [0.89, 1.0, 0.0], [0.0, 0.0, 1.0]]
+  expect repaired.all(row => row.all(entry => entry.bits() != F64(-0.0).bits()))
+}
+
+test "a table that needs no repair is untouched, even if it has more decimals" {
+  rows: Rows = [[1.0, 0.25], [0.25, 1.0]]
+  expect repair_correlations(rows, 0.1, decimals: each(0, 1, 2, 12)).rows() == rows
+}
+
+test "a lopsided table needs repair, even if its average meets the floor" {
+  rows: Rows = [[1.0, 0.1], [0.2, 1.0]]
+  expect repair_correlations(rows, 0.1, decimals: 2).get(0, 1) == 0.15
+  expect repair_correlations(rows, 0.1, [[0, 1]], 2).get(0, 1) == 0.15000000000000002
+  expect repair_correlations(rows, 0.1).get(0, 1) == 0.15000000000000002
+}
+
+test "variances and trusted entries keep all their digits" {
+  rows: Rows = [[1.0625, 0.123456, 2.0], [0.123456, 1.0, 0.0], [2.0, 0.0, 0.999]]
+  repaired = repair_correlations(rows, 0.1, [[0, 1]], 1)
+  expect repaired.rows() == [[1.0625, 0.123456, 0.9], [0.123456, 1.0, 0.1], [0.9, 0.1, 0.999]]
+}
+
+test "if the nearest decimals would break the floor, the next ones are taken" {
+  (floor, decimals, entry) =
+    each((1e-9, 2, 0.99), (0.104, 2, 0.89), (1e-300, 3, 0.999), (0.1, 0, 0.0))
+  sign = each(1.0, -1.0)
+  rows: Rows = [[1.0, 1.2 * sign], [1.2 * sign, 1.0]]
+  expect repair_correlations(rows, floor, [], decimals).get(0, 1) == entry * sign
+}
+
+test "decimals that only touch the floor are taken" {
+  expect repair_correlations([[1.0, 1.2], [1.2, 1.0]], 0.1, decimals: 2).get(0, 1) == 0.9
+}
+
+test "groups that leave no room for floats are only refused if no decimals are given" {
+  rows: Rows = [
+    [6.0, 7.348469228342186, 0.0, 0.0, 9.0, 2.0],
+    [7.348469228342186, 9.0, -5.0, -7.0, 10.0, -9.0],
+    [0.0, -5.0, 7.0, 5.29150262212389, 3.0, -8.0],
+    [0.0, -7.0, 5.29150262212389, 4.0, 3.0, -9.0],
+    [9.0, 10.0, 3.0, 3.0, 7.0, 5.29150262212389],
+    [2.0, -9.0, -8.0, -9.0, 5.29150262212389, 4.0],
+  ]
+  groups: List<List<Int>> = [[0, 1], [2, 3], [4, 5]]
+  expect repair_correlations(rows, 1e-12, groups) fails :unkeepable_group(2)
+
+  repaired = repair_correlations(rows, 1e-12, groups, each(0..=12))
+  for i in 0..6 by 2 { expect repaired.get(i, i + 1) == rows[i][i + 1] }
+}
+
+test "a group that breaks the floor is still refused" {
+  expect repair_correlations(higham, 0.1, [[0], [1, 2]], 2) fails :unkeepable_group(1)
+}
+
+test "bad decimals are refused, even if the table needs no repair" {
+  rows = each<Rows>([[1.0, 0.25], [0.25, 1.0]], higham)
+  decimals = each(-1, 13, Int.min_value(), Int.max_value())
+  expect repair_correlations(rows, 0.1, [], decimals) fails :bad_decimals
+  expect "{Problem.bad_decimals}" == "a number of decimals must be from 0 to 12"
+}
+
+test "bad decimals are reported after the floor, and before the rows" {
+  rows = each<Rows>(diagonal([1.0, 0.0]), [], [[1.0, 2.0]], [[F64.nan()]])
+  expect repair_correlations(rows, 0.0, decimals: 13) fails :bad_correlation_floor
+  expect repair_correlations(rows, 0.1, decimals: 13) fails :bad_decimals
+  expect repair_correlations(rows, 0.1, [[7]], 13) fails :bad_decimals
+}
