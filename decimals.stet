@@ -1,10 +1,8 @@
 part of spd
 
-// These run from about 1e-12 to exactly 1, where only the groups are left, which always fits.
-const decimal_shrinks = List.filled_by(125, k => F64(0.8).powi(124 - k))
-
 // Rounds the entries that join rows with different labels. A repaired table touches the floor, so
-// the nearest decimals often break it, and then it takes others that are close.
+// the nearest decimals often break it. Then it's shrunk until they fit, and moved back as far as
+// the floor allows.
 fn Symmetric.in_decimals(self, labels: [Int], floor: F64, places: Places) -> Symmetric
     fails Problem {
   require labels.size == @size()
@@ -13,13 +11,47 @@ fn Symmetric.in_decimals(self, labels: [Int], floor: F64, places: Places) -> Sym
     result.meets_correlation_floor(floor) and keeps_groups(result, self, labels)
   }
 
-  nearest = @with_free_entries(labels, (i, j) => decimal.nearest(@get(i, j), places))
+  nearest = @with_decimals(labels, places, (i, j) => @get(i, j))
   if nearest.meets_correlation_floor(floor) { return nearest }
+
+  var best = @shrunk_to_fit(labels, floor, places)
+  var search = Descent(best.lower, @lower, labels, floor, places)
+  var least = search.squared_distance()
+  for number in 0..descent.sweeps {
+    search.sweep(number)
+    distance = search.squared_distance()
+    moved = @with_decimals(labels, places, (i, j) => search.table.get(i, j))
+    if distance < least and moved.meets_correlation_floor(floor) {
+      best = moved
+      least = distance
+    }
+  }
+
+  best
+}
+
+// These run from about 1e-12 to exactly 1, where only the groups are left, which always fits.
+const decimal_shrinks = List.filled_by(125, k => F64(0.8).powi(124 - k))
+
+fn Symmetric.shrunk_to_fit(self, labels: [Int], floor: F64, places: Places) -> Symmetric
+    fails Problem {
+  require labels.size == @size()
+
   for share in decimal_shrinks {
-    shrunk =
-      @with_free_entries(labels, (i, j) => decimal.nearest(@get(i, j) * (1.0 - share), places))
+    shrunk = @with_decimals(labels, places, (i, j) => @get(i, j) * (1.0 - share))
     if shrunk.meets_correlation_floor(floor) { return shrunk }
   }
 
   fail :out_of_range
+}
+
+fn Symmetric.with_decimals(
+  self,
+  labels: [Int],
+  places: Places,
+  entry: fn(Int, Int) -> F64,
+) -> Symmetric {
+  require labels.size == @size()
+
+  @with_free_entries(labels, (i, j) => decimal.nearest(entry(i, j), places))
 }

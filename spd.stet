@@ -9,6 +9,7 @@ import ./numerics/average
 import ./numerics/cholesky
 import ./numerics/completion { Completion }
 import ./numerics/decimal { Places }
+import ./numerics/descent { Descent }
 import ./numerics/eigen { Spectrum }
 import ./numerics/karcher
 import ./numerics/pair { Pair }

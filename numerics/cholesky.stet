@@ -76,7 +76,8 @@ fn scaled(lower: Square, scales: [F64]) -> Square {
   Square.lower(lower.size, (row, column) => lower.get(row, column) * scales[row] * scales[column])
 }
 
-simd fn factor_shrunk(lower: Square, shrink: F64) -> Square? {
+// Factors the matrix less a share of its diagonal, or returns none if a pivot isn't positive.
+pub simd fn factor_shrunk(lower: Square, shrink: F64) -> Square? {
   size = lower.size
   scales = balancing_scales(lower)
   var work = scaled(lower, scales)

@@ -69,6 +69,18 @@ test "if the nearest decimals would break the floor, the next ones are taken" {
   expect repair_correlations(rows, floor, [], decimals).get(0, 1) == entry * sign
 }
 
+// The entry that joins rows 0 and 1 is nearest to 0.01, which would be a correlation of 1.25.
+test "rows that are too small for the decimals don't drag the others down" {
+  rows: Rows = [
+    [0.008, 0.009, 0.0, 0.0],
+    [0.009, 0.008, 0.0, 0.0],
+    [0.0, 0.0, 1.0, 0.87],
+    [0.0, 0.0, 0.87, 1.0],
+  ]
+  repaired = repair_correlations(rows, 0.1, decimals: 2)
+  expect repaired.get(0, 1) == 0.0 and repaired.get(2, 3) == 0.87
+}
+
 test "decimals that only touch the floor are taken" {
   expect repair_correlations([[1.0, 1.2], [1.2, 1.0]], 0.1, decimals: 2).get(0, 1) == 0.9
 }

@@ -154,6 +154,28 @@ test "with decimals, any such table is answered, by the nearest ones if they mee
   }
 }
 
+// Rounding every entry by up to half a step moves eigenvalues by about the root of the size, in
+// steps, so that's about how far the entries have to go to make room.
+test "decimals stay within a few steps of the unrounded answer" (
+  seed: u32,
+  small: SmallSize,
+  medium: MediumSize,
+) {
+  var rng = random.new(seed)
+  size = if rng.chance(0.5) { small } else { medium }
+  floor = each(1e-9, 0.1)
+  decimals = rng.between(2, 12)
+  rows = random_table(edit rng, size, [], 0.0)
+  unrounded = repair_correlations(rows, floor)
+  repaired = repair_correlations(rows, floor, [], decimals)
+  allowed = (1.0 + F64(size).sqrt()) / F64(10).powi(decimals)
+  for i in 0..size {
+    for j in 0..i {
+      expect repaired.get(i, j).is_near(unrounded.get(i, j), allowed)
+    }
+  }
+}
+
 // The accuracy that's promised for these groups.
 fn tolerance(correlations: Rows, floor: F64, groups: Groups) -> F64 {
   is_thin = groups.any(group => {
