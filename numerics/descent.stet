@@ -5,6 +5,7 @@
 // determinant. That weight keeps the first entries from using up room that later ones need more,
 // and it fades as the table gets closer.
 
+import random
 import ./cholesky
 import ./decimal { Places }
 import ./square { Square, add_multiple }
@@ -13,6 +14,7 @@ import ./square { Square, add_multiple }
 // other, and then quickly, so that they use up what's left.
 pub const sweeps = 72
 const fading = List.filled_by(sweeps, k => F64(0.93).powi(k) * F64(0.25).powi(max(k - 60, 0)))
+const tries_per_group = 8
 
 pub type Descent {
   // This is in the rows' own units, and has both its triangles.
@@ -61,8 +63,15 @@ pub simd fn Descent.sweep(edit self, number: Int) {
   size = @table.size
   var inverse = @inverse_of_slack() else return
   weight = @squared_distance() / F64(size) * fading[number]
+  groups = List.filled_by(size, i => i).group_by(i => @labels[i]).values()
+  var rng = random.new(number)  // The seed is fixed, so a table always gets the same answer.
   for index in 0..size {
     var row = Row.taken_from(inverse, index)
+    for group in groups {
+      if group.size == 1 or @labels[group[0]] == @labels[index] { continue }
+      for _ in 0..tries_per_group { @move_group(edit row, group, rng.float().powi(2), weight) }
+    }
+
     for column in 0..size {
       if @labels[column] != @labels[index] { @move_entry(edit row, column, weight) }
     }
@@ -78,6 +87,18 @@ fn Descent.inverse_of_slack(self) -> Square? {
   lowest = Square.diagonal(List.filled(size, @floor - cholesky.margin(size)))
   factor = try cholesky.factor_shrunk(correlations(@table, @roots).minus(lowest), 0.0)
   cholesky.solve(factor, Square.identity(size)).transposed().times_transpose().mirrored()
+}
+
+// A thin group only allows a row's entries with it to move in step, and only some roundings of that
+// fit. So this moves them all a share of the way to the target, and is tried with many shares.
+fn Descent.move_group(edit self, edit row: Row, group: [Int], share: F64, weight: F64) {
+  moved = group.map(column => {
+    entry = @table.get(row.index, column)
+    target = @target.get(row.index, column) * @roots[row.index] * @roots[column]
+    decimal.nearest(entry + share * (target - entry), @places)
+  })
+
+  _ = @try_move(edit row, group, moved, weight)
 }
 
 // Takes Newton's step for one entry, or as much of it as helps.

@@ -155,7 +155,19 @@ test "with decimals, any such table is answered, by the nearest ones if they mee
 }
 
 // Rounding every entry by up to half a step moves eigenvalues by about the root of the size, in
-// steps, so that's about how far the entries have to go to make room.
+// steps, so that's about how far the entries have to go to make room. Groups can stall the search
+// sooner, so they're allowed twice as much.
+fn expect_few_steps(rows: Rows, floor: F64, groups: Groups, decimals: Int) {
+  unrounded = repair_correlations(rows, floor, groups)
+  repaired = repair_correlations(rows, floor, groups, decimals)
+  steps = (1.0 + F64(rows.size).sqrt()) * if groups.is_empty() { 1.0 } else { 2.0 }
+  for i in 0..rows.size {
+    for j in 0..i {
+      expect repaired.get(i, j).is_near(unrounded.get(i, j), steps / F64(10).powi(decimals))
+    }
+  }
+}
+
 test "decimals stay within a few steps of the unrounded answer" (
   seed: u32,
   small: SmallSize,
@@ -165,15 +177,21 @@ test "decimals stay within a few steps of the unrounded answer" (
   size = if rng.chance(0.5) { small } else { medium }
   floor = each(1e-9, 0.1)
   decimals = rng.between(2, 12)
-  rows = random_table(edit rng, size, [], 0.0)
-  unrounded = repair_correlations(rows, floor)
-  repaired = repair_correlations(rows, floor, [], decimals)
-  allowed = (1.0 + F64(size).sqrt()) / F64(10).powi(decimals)
-  for i in 0..size {
-    for j in 0..i {
-      expect repaired.get(i, j).is_near(unrounded.get(i, j), allowed)
-    }
-  }
+  groups = each(random_groups(edit rng, size), [])
+  expect_few_steps(random_table(edit rng, size, groups, floor + 0.05), floor, groups, decimals)
+}
+
+// The first group only allows entries that are as 2 is to 3, and the second only those that add up
+// to 0. Rounding each entry by itself seldom gives those for every other row at once.
+test "decimals stay that close beside a group that touches the floor, if some fit it" (seed: u32) {
+  var rng = random.new(seed)
+  own = each<Rows>(
+    [[4.0, 5.4], [5.4, 9.0]],
+    [[1.0, -0.45, -0.45], [-0.45, 1.0, -0.45], [-0.45, -0.45, 1.0]],
+  )
+  free = random_table(edit rng, 10, [], 0.0)
+  rows = rows_by(10, (i, j) => if max(i, j) < own.size { own[i][j] } else { free[i][j] })
+  expect_few_steps(rows, 0.1, [List.filled_by(own.size, row => row)], 2)
 }
 
 // The accuracy that's promised for these groups.
