@@ -1,0 +1,75 @@
+// Measures how far decimals take a repair from the unrounded answer, and how long it then takes.
+// It prints the figures that README.md gives.
+
+import math
+import random { Rng }
+import spd
+
+type Rows = List<List<F64>>
+
+const floors = [1e-9, 0.01, 0.1]
+
+fn rows_by(size: Int, entry: fn(Int, Int) -> F64) -> Rows {
+  List.filled_by(size, i => List.filled_by(size, j => entry(i, j)))
+}
+
+// The first `count` runs of three rows are trusted, and have `room` above the floor.
+data Kind { name: Text, count: Int, room: F64 }
+
+// Correlations from two, five or many common factors, with errors of up to 0.2 or 1 outside the
+// groups. Two factors leave the least room for rounding.
+fn random_table(edit rng: Rng, size: Int, kind: Kind, floor: F64) -> Rows {
+  factors = if kind.count > 0 { 2 } else { [2, 5, size][rng.below(3)] }
+  noise = [0.2, 1.0][rng.below(2)]
+  samples = List.filled_by(size, _ => List.filled_by(factors, _ => rng.normal()))
+  lengths = samples.map(sample => math.dot(sample, sample).sqrt())
+  errors = rows_by(size, (_, _) => noise * (2.0 * rng.float() - 1.0))
+  rows_by(size, (i, j) => {
+    if i == j { return 1.0 }
+    truth = math.dot(samples[i], samples[j]) / (lengths[i] * lengths[j])
+    if i / 3 == j / 3 and i / 3 < kind.count { return truth * (1.0 - floor - kind.room) }
+    truth + errors[max(i, j)][min(i, j)]
+  })
+}
+
+// Each table is judged by its furthest entry, in steps of the last decimal.
+fn measure(kind: Kind, size: Int, decimals: Int) {
+  var rng = random.new(1), furthest = List<F64>(), slowest = 0s
+  rows_in_groups = List.filled_by(min(size - 1, 3 * kind.count), row => row)
+  groups = rows_in_groups.chunks(3).map(group => copy group)
+  while furthest.size < (if size < 100 { 1000 } else { 20 }) {
+    floor = floors[rng.below(floors.size)]
+    rows = random_table(edit rng, size, kind, floor)
+    unrounded = spd.repair_correlations(rows, floor, groups)
+    if unrounded.rows() == rows { continue }
+
+    start = Clock.monotonic()
+    repaired = spd.repair_correlations(rows, floor, groups, decimals)
+    slowest = max(slowest, Clock.monotonic() - start)
+    gaps = rows_by(size, (i, j) => (repaired.get(i, j) - unrounded.get(i, j)).abs())
+    largest = gaps.flat_map(row => row).max() else panic("there is an entry")
+    furthest.push(largest * F64(10).powi(decimals))
+  }
+
+  furthest.sort_by(steps => steps)
+  (median, worst) = (furthest[furthest.size / 2], furthest[furthest.size - 1])
+  Console.print(
+    "  {size} rows, {decimals} decimals: median {median.to_fixed(1)}, worst {worst.to_fixed(1)}, slowest {slowest}"
+  )
+}
+
+fn main() {
+  kinds = [
+    Kind { name: "no groups", count: 0, room: 0.0 },
+    Kind { name: "one group, 0.001 above the floor", count: 1, room: 0.001 },
+    Kind { name: "all in groups, 0.05 above the floor", count: 100, room: 0.05 },
+    Kind { name: "all in groups, 0.001 above the floor", count: 100, room: 0.001 },
+    Kind { name: "one group that touches the floor", count: 1, room: 0.0 },
+  ]
+  for kind in kinds {
+    Console.print(kind.name)
+    for size in [4, 10, 30, 200] {
+      for decimals in [2, 3] { measure(kind, size, decimals) }
+    }
+  }
+}

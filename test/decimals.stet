@@ -1,0 +1,50 @@
+// Repairs tables of 200 rows to a number of decimals. `stet build` makes it about five times faster
+// than it is as a script, so each is given a minute here.
+
+import spd
+
+const size = 200
+const floor = 1e-4
+
+data Failed { what: Text }
+
+fn confirm(what: Str, holds: Bool) {
+  if not holds { fail Failed { what } }
+}
+
+// Each run of `width` rows is a trusted group, whose correlations are 0.123.
+fn repair_waves(width: Int, decimals: Int) {
+  groups = List.filled_by(size, row => row).chunks(width).map(group => copy group)
+  rows = List.filled_by(size, i => List.filled_by(size, j => {
+    if i == j { return 1.0 }
+    if i / width == j / width { 0.123 } else { 0.9 * F64((i + 1) * (j + 1)).sin() }
+  }))
+
+  start = Clock.monotonic()
+  repaired = spd.repair_correlations(rows, floor, groups, decimals)
+  took = Clock.monotonic() - start
+  Console.print("groups of {width}, with {decimals} decimals: {took}")
+  confirm("it takes under a minute", took < 60s)
+  confirm("it meets the floor", repaired.axes()[0].value >= floor * (1.0 - 1e-6))
+
+  unrounded = spd.repair_correlations(rows, floor, groups)
+  for i in 0..size {
+    for j in 0..size {
+      entry = repaired.get(i, j)
+      if i / width == j / width {
+        confirm("a group is kept", entry == rows[i][j])
+      } else {
+        confirm("an entry can be typed", entry.to_fixed(decimals).to_float() == entry)
+        confirm(
+          "an entry is close",
+          entry.is_near(unrounded.get(i, j), 4.0 / F64(10).powi(decimals)),
+        )
+      }
+    }
+  }
+}
+
+fn main() {
+  repair_waves(1, 3)
+  repair_waves(5, 2)
+}
