@@ -35,6 +35,16 @@ pub fn repair_correlations(
     succeeds and has_entries(result.symmetric, rows)
   }
 
+  claim if succeeds
+      and decimals is some(places)
+      and not (is_well_formed(rows) and Symmetric(rows).meets_correlation_floor(floor)) {
+    every j in 0..rows.size {
+      every i in j + 1..rows.size {
+        are_together(trusted, i, j) or is_rounded(result.get(i, j), places)
+      }
+    }
+  }
+
   claim if succeeds {
     0.0 < floor <= 1.0 and are_decimals(decimals) and are_groups(trusted, rows.size)
   }
@@ -47,17 +57,25 @@ pub fn repair_correlations(
   }
 
   labels = labels_of(trusted, given.size())
-  var repaired = copy given
-  if not given.meets_correlation_floor(floor) {
-    check_groups(given, labels, trusted.size, floor)
-    repaired = completed(given, labels, floor, is_draft: decimals is not none)
-  } else if decimals is none or given.rows() == rows {
+  if given.meets_correlation_floor(floor) and (decimals is none or is_symmetric(rows)) {
     return Matrix.of(given)
   }
 
-  if decimals is some(places) { repaired = repaired.in_decimals(labels, floor, places) }
+  check_groups(given, labels, trusted.size, floor)
+  repaired = match decimals {
+    none => completed(given, labels, floor, is_draft: false)
+    some(places) => completed_in_decimals(given, labels, floor, places)
+  }
+
   prove every i in 0..rows.size { identical(repaired.get(i, i), given.get(i, i)) }
   Matrix.of(repaired)
+}
+
+fn is_symmetric(rows: [List<F64>]) -> Bool {
+  claim result == is_well_formed(rows)
+
+  _ = Symmetric(rows) catch _ { return false }
+  true
 }
 
 // Returns each row's group, as its place in the list. A row that's in none gets a negative label of
@@ -67,6 +85,14 @@ fn labels_of(trusted: [List<Int>], size: Size) -> List<Int> fails Problem {
   claim if succeeds {
     result.size == size and every place in 0..trusted.size {
       every row in trusted[place] { result[row] == place }
+    }
+  }
+
+  claim if succeeds {
+    every j in 0..size {
+      every i in j + 1..size {
+        if result[i] == result[j] { are_together(trusted, i, j) }
+      }
     }
   }
 
@@ -89,6 +115,8 @@ fn labels_of(trusted: [List<Int>], size: Size) -> List<Int> fails Problem {
         if labels[r] >= 0 {
           (labels[r] < place and trusted[labels[r]].has(r))
             or (labels[r] == place and group[..at].has(r))
+        } else {
+          labels[r] == -1 - r
         }
       }
 
@@ -189,6 +217,10 @@ spec fn are_groups(trusted: [List<Int>], size: Int) -> Bool {
         and every q in 0..p { not trusted[q].has(trusted[p][k]) }
     }
   }
+}
+
+spec fn are_together(trusted: [List<Int>], i: Int, j: Int) -> Bool {
+  any p in 0..trusted.size { trusted[p].has(i) and trusted[p].has(j) }
 }
 
 spec fn are_decimals(decimals: Int?) -> Bool {

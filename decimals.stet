@@ -1,5 +1,21 @@
 part of spd
 
+// Returns a matrix that meets the floor with that many decimals, where the groups have passed their
+// check. If `given` already meets it, then it's the average of a lopsided table.
+fn completed_in_decimals(given: Symmetric, labels: [Int], floor: F64, places: Places) -> Symmetric
+    fails Problem {
+  require labels.size == given.size()
+
+  claim if succeeds {
+    result.meets_correlation_floor(floor)
+      and keeps_groups(result, given, labels)
+      and has_decimals(result, labels, places)
+  }
+
+  if given.meets_correlation_floor(floor) { return given.in_decimals(labels, floor, places) }
+  completed(given, labels, floor, is_draft: true).in_decimals(labels, floor, places)
+}
+
 // Rounds the entries that join rows with different labels. A repaired table touches the floor, so
 // the nearest decimals often break it. Then it's shrunk until they fit, and moved back as far as
 // the floor allows.
@@ -8,7 +24,9 @@ fn Symmetric.in_decimals(self, labels: [Int], floor: F64, places: Places) -> Sym
   require labels.size == @size()
 
   claim if succeeds {
-    result.meets_correlation_floor(floor) and keeps_groups(result, self, labels)
+    result.meets_correlation_floor(floor)
+      and keeps_groups(result, self, labels)
+      and has_decimals(result, labels, places)
   }
 
   nearest = @with_decimals(labels, places, (i, j) => @get(i, j))
@@ -53,5 +71,21 @@ fn Symmetric.with_decimals(
 ) -> Symmetric {
   require labels.size == @size()
 
+  claim keeps_groups(result, self, labels) and has_decimals(result, labels, places)
+
   @with_free_entries(labels, (i, j) => decimal.nearest(entry(i, j), places))
+}
+
+// The claims are written in these terms, which are never compiled.
+
+spec fn is_rounded(entry: F64, places: Places) -> Bool {
+  any x: F64 { identical(entry, decimal.nearest(x, places)) }
+}
+
+spec fn has_decimals(table: Symmetric, labels: [Int], places: Places) -> Bool {
+  table.size() == labels.size and every j in 0..labels.size {
+    every i in j..labels.size {
+      labels[i] == labels[j] or is_rounded(table.get(i, j), places)
+    }
+  }
 }

@@ -110,7 +110,7 @@ fn Descent.move_entry(edit self, edit row: Row, column: Int, weight: F64) {
   curve = 1.0 + weight * (row.others.get(column, column) / row.room + 2.0 * pull * pull)
 
   var step = -slope / curve
-  while F64.epsilon() < step.abs() < 4.0 {
+  while step.is_finite() and step.abs() > F64.epsilon() {
     moved = decimal.nearest(entry + step * unit, @places)
     if moved == entry or @try_move(edit row, [column], [moved], weight) { return }
     step /= 2.0

@@ -6,6 +6,13 @@ import ./samples { Rows, diagonal }
 
 const higham: Rows = [[1.0, 1.0, 0.0], [1.0, 1.0, 1.0], [0.0, 1.0, 1.0]]
 
+const four: Rows = [
+  [1.0, 0.9, 0.8, -0.3],
+  [0.9, 1.0, 0.1, 0.6],
+  [0.8, 0.1, 1.0, 0.7],
+  [-0.3, 0.6, 0.7, 1.0],
+]
+
 test "the answer is taken to the nearest decimals" {
   repaired = repair_correlations(higham, 1e-9, decimals: 2)
   expect repaired.rows() == [[1.0, 0.76, 0.16], [0.76, 1.0, 0.76], [0.16, 0.76, 1.0]]
@@ -22,18 +29,16 @@ test "the decimals are in each entry's own units" {
 }
 
 test "decimals go with trusted groups" {
-  rows: Rows = [
-    [1.0, 0.9, 0.8, -0.3],
-    [0.9, 1.0, 0.1, 0.6],
-    [0.8, 0.1, 1.0, 0.7],
-    [-0.3, 0.6, 0.7, 1.0],
-  ]
-  expect repair_correlations(rows, 0.1, [[0, 2], [3, 1]], 2).rows() == [
+  expect repair_correlations(four, 0.1, [[0, 2], [3, 1]], 2).rows() == [
     [1.0, 0.51, 0.8, 0.11],
     [0.51, 1.0, 0.43, 0.6],
     [0.8, 0.43, 1.0, 0.35],
     [0.11, 0.6, 0.35, 1.0],
   ]
+}
+
+test "with no decimals, the answer has all the digits that it had before" {
+  expect repair_correlations(four, 0.05, [[0, 2], [3, 1]]).get(0, 1) == 0.5372536921245428
 }
 
 test "a zero is never -0" {
