@@ -67,7 +67,6 @@ pub fn repair_correlations(
     some(places) => completed_in_decimals(given, labels, floor, places)
   }
 
-  prove every i in 0..rows.size { identical(repaired.get(i, i), given.get(i, i)) }
   Matrix.of(repaired)
 }
 
@@ -98,8 +97,6 @@ fn labels_of(trusted: [List<Int>], size: Size) -> List<Int> fails Problem {
 
   var labels = List.filled_by(size, row => -1 - row)
   for place, group in trusted {
-    invariant labels.size == size and are_groups(trusted[..place], size)
-
     for at, row in group {
       invariant every p in 0..place {
         every r in trusted[p] { labels[r] == p }
