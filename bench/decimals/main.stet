@@ -1,5 +1,5 @@
 // Measures how far decimals take a repair from the unrounded answer, and how long it then takes.
-// It prints the figures that README.md gives.
+// It prints the figures that README.md gives, and takes about ten minutes.
 
 import math
 import random { Rng }
@@ -37,7 +37,7 @@ fn measure(kind: Kind, size: Int, decimals: Int) {
   var rng = random.new(1), furthest = List<F64>(), slowest = 0s
   rows_in_groups = List.filled_by(min(size - 1, 3 * kind.count), row => row)
   groups = rows_in_groups.chunks(3).map(group => copy group)
-  while furthest.size < (if size < 100 { 1000 } else { 20 }) {
+  while furthest.size < (if size < 100 { 1000 } else { 10 }) {
     floor = floors[rng.below(floors.size)]
     rows = random_table(edit rng, size, kind, floor)
     unrounded = spd.repair_correlations(rows, floor, groups)
