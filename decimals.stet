@@ -55,9 +55,17 @@ fn Symmetric.shrunk_to_fit(self, labels: [Int], floor: F64, places: Places) -> S
     fails Problem {
   require labels.size == @size()
 
+  mixing = Lattice.of(@lower, labels, floor)
   for share in decimal_shrinks {
     shrunk = @with_decimals(labels, places, (i, j) => @get(i, j) * (1.0 - share))
     if shrunk.meets_correlation_floor(floor) { return shrunk }
+
+    // Thin groups seldom fit unless the entries' rounding errors cancel.
+    if mixing is some(found) {
+      together = found.rounded(1.0 - share, places)
+      canceled = @with_decimals(labels, places, (i, j) => together.get(i, j))
+      if canceled.meets_correlation_floor(floor) { return canceled }
+    }
   }
 
   fail :out_of_range

@@ -12,6 +12,7 @@ import ./numerics/decimal { Places }
 import ./numerics/descent { Descent }
 import ./numerics/eigen { Spectrum }
 import ./numerics/karcher
+import ./numerics/lattice { Lattice }
 import ./numerics/pair { Pair }
 import ./numerics/singular { Ellipsoid }
 import ./numerics/square { Square }

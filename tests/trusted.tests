@@ -194,6 +194,29 @@ test "decimals stay that close beside a group that touches the floor, if some fi
   expect_few_steps(rows, 0.1, [List.filled_by(own.size, row => row)], 2)
 }
 
+// Each of these has less than one step of room above the floor, whatever the number of decimals.
+// Rounding entry by entry then leaves little but zeros between them.
+test "tables that were repaired with decimals can be joined, and stay close" {
+  var rng = random.new(each(0..10))
+  (decimals, allowed) = each((3, 0.1), (6, 0.005))
+  groups: Groups = [[0, 1, 2, 3], [4, 5, 6, 7], [8, 9, 10, 11]]
+  free = random_table(edit rng, 12, [], 0.0)
+  parts = groups.map(group => {
+    repair_correlations(rows_by(4, (i, j) => free[group[i]][group[j]]), 0.01, [], decimals)
+  })
+
+  rows =
+    rows_by(12, (i, j) => if i / 4 == j / 4 { parts[i / 4].get(i % 4, j % 4) } else { free[i][j] })
+  expect_promises(rows, 0.01, groups, decimals)
+  unrounded = repair_correlations(rows, 0.01, groups)
+  repaired = repair_correlations(rows, 0.01, groups, decimals)
+  for i in 0..12 {
+    for j in 0..i {
+      expect repaired.get(i, j).is_near(unrounded.get(i, j), allowed)
+    }
+  }
+}
+
 // The accuracy that's promised for these groups.
 fn tolerance(correlations: Rows, floor: F64, groups: Groups) -> F64 {
   is_thin = groups.any(group => {
