@@ -13,7 +13,8 @@ fn rows_by(size: Int, entry: fn(Int, Int) -> F64) -> Rows {
   List.filled_by(size, i => List.filled_by(size, j => entry(i, j)))
 }
 
-// The first `count` runs of three rows are trusted, and have `room` above the floor.
+// The first `count` runs of three rows are trusted, and have `room` above the floor. If that's
+// negative, each is first repaired by itself, with the same decimals.
 data Kind { name: Text, count: Int, room: F64 }
 
 // Correlations from two, five or many common factors, with errors of up to 0.2 or 1 outside the
@@ -32,6 +33,14 @@ fn random_table(edit rng: Rng, size: Int, kind: Kind, floor: F64) -> Rows {
   })
 }
 
+fn repair_alone(edit rows: Rows, group: [Int], floor: F64, decimals: Int) {
+  own = rows_by(group.size, (i, j) => rows[group[i]][group[j]])
+  repaired = spd.repair_correlations(own, floor, [], decimals)
+  for i, row in group {
+    for j, column in group { rows[row][column] = repaired.get(i, j) }
+  }
+}
+
 // Each table is judged by its furthest entry, in steps of the last decimal.
 fn measure(kind: Kind, size: Int, decimals: Int) {
   var rng = random.new(1), furthest = List<F64>(), slowest = 0s
@@ -39,7 +48,8 @@ fn measure(kind: Kind, size: Int, decimals: Int) {
   groups = rows_in_groups.chunks(3).map(group => copy group)
   while furthest.size < (if size < 100 { 1000 } else { 10 }) {
     floor = floors[rng.below(floors.size)]
-    rows = random_table(edit rng, size, kind, floor)
+    var rows = random_table(edit rng, size, kind, floor)
+    for group in groups { repair_alone(edit rows, group, floor, decimals) }
     unrounded = spd.repair_correlations(rows, floor, groups)
     if unrounded.rows() == rows { continue }
 
@@ -61,9 +71,8 @@ fn measure(kind: Kind, size: Int, decimals: Int) {
 fn main() {
   kinds = [
     Kind { name: "no groups", count: 0, room: 0.0 },
-    Kind { name: "one group, 0.001 above the floor", count: 1, room: 0.001 },
     Kind { name: "all in groups, 0.05 above the floor", count: 100, room: 0.05 },
-    Kind { name: "all in groups, 0.001 above the floor", count: 100, room: 0.001 },
+    Kind { name: "all in groups that were repaired with decimals", count: 100, room: -0.05 },
     Kind { name: "one group that touches the floor", count: 1, room: 0.0 },
   ]
   for kind in kinds {
