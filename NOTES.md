@@ -2,6 +2,7 @@
 
 ## Open questions
 - **Does a lopsided table "need repair", if its average meets the floor?** It can't come back untouched, and an average such as 0.15000000000000002 is no use in a report. So it's taken to need repair, and its entries that aren't kept get the decimals that were asked for. It could instead come back as the plain average, as it does with no decimals.
+- **Should a repair with decimals fail if it can't stay close?** Beside a trusted group that has almost no room above the floor, it may find no decimals that fit but those near 0, which can be a whole correlation off (see Decimals in README.md). The owner prefers a table that's somewhat further off to a failure, and gave no limit, so it returns that table.
 
 ## Rules that must always hold
 1. Every matrix that I get back is exactly symmetric.
@@ -31,7 +32,7 @@ The rest:
 - A floor must be finite and above 0. For `repair_correlations` it must also be at most 1.
 - Both repairs average mirrored entries that differ, however much they differ, and it's the average that's kept. They refuse entries that aren't finite.
 - When `repair` raises eigenvalues, it also raises the diagonal by up to three times the positivity check's margin. So the result is truly above the floor, and repairing it again changes nothing. Below about 1e-308 floats have no room for that, and it may only touch the floor.
-- `repair_correlations` returns the table with the least sum of squared changes to the correlations, to within 1e-6 in each. That's 0.001 if a trusted group's own smallest eigenvalue is within 0.01 of the floor.
+- With no decimals given, `repair_correlations` returns the table with the least sum of squared changes to the correlations, to within 1e-6 in each. That's 0.001 if a trusted group's own smallest eigenvalue is within 0.01 of the floor.
 - It reports the first of these that's wrong: the floor, a number of decimals outside 0 to 12, the rows, a variance that isn't above 0, a row number that's out of range or repeated, and a group that can't be kept. Bad decimals and row numbers are refused even if the table needs no repair. An empty group has no effect, but has a place in the list.
 - A group can't be kept if its own correlations break the floor or fail the positivity check. Both are judged with the rounding margin of the whole table.
 - Apart from the last decision above, it otherwise answers, for correlations from -2 to 2 and variances from 1e-100 to 1e100. Beyond those it may fail openly.

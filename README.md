@@ -32,7 +32,7 @@ A call that can't give a valid answer fails with a `spd.Problem`, which prints a
 |-|-|
 | `Matrix(rows)`, `Matrix.of(symmetric)` | Checks that the entries are finite, exactly symmetric and positive definite |
 | `repair(rows, floor)` | Returns the nearest symmetric matrix with no eigenvalue below the floor. It may change the diagonal |
-| `repair_correlations(rows, floor, trusted)` | Returns the matrix with the nearest correlations that meet the floor. It keeps the diagonal, and any `trusted` groups of rows |
+| `repair_correlations(rows, floor, trusted, decimals)` | Returns the matrix with the nearest correlations that meet the floor. It keeps the diagonal, and any `trusted` groups of rows, and can round the rest to a number of `decimals` |
 | `m.size()`, `m.get(i, j)`, `m.rows()` | Read the entries, counting from 0 |
 | `m.axes()`, `m.log_determinant` | The eigenvalues with their directions, and the determinant's logarithm |
 | `m.sqrt()`, `m.root(3)`, `m.power(-0.5)`, `m.inverse()` | Roots and powers |
@@ -68,9 +68,45 @@ fn main() {
 
 - **What's kept.** The diagonal comes back exactly, and so does each entry whose row and column are in the same group. A group lists row numbers from 0, in any order, and `trusted` can be left out. Mirrored entries that differ are averaged first.
 - **The floor** is the least eigenvalue of the correlations, so the rows' units make no difference. It's above 0 and at most 1. A table that already meets it comes back untouched, unless it's too thin to pass the positivity check.
-- **Accuracy.** Each correlation is within 1e-6 of the table that has the least sum of squared changes to them. That's 0.001 if a group's own smallest eigenvalue is within 0.01 of the floor, as when you trust a table that was repaired before.
+- **Accuracy.** With no decimals given, each correlation is within 1e-6 of the table that has the least sum of squared changes to them. That's 0.001 if a group's own smallest eigenvalue is within 0.01 of the floor, as when you trust a table that was repaired before.
 - **Time.** 200 rows take about 0.3 s on one core, or 0.4 to 1.7 s with groups (test/correlations.stet, built with `stet build`). The slowest of 1,000 awkward tables of that size took 8 s, with a floor about a millionth under 1. 30 rows take a few milliseconds, and 500 took up to 22 s.
-- **Failures.** It names a row whose variance isn't above 0, a row number that's out of range or repeated, and a group whose own correlations break the floor or are too thin to pass the positivity check at the full size. Otherwise it answers for correlations from -2 to 2 and variances from 1e-100 to 1e100, with one exception. If several groups are within a rounding error of a floor of about 1e-10 or less, it may find no floats that fit between them, and then names the thinnest. Halving the floor makes room.
+- **Failures.** It names a row whose variance isn't above 0, a row number that's out of range or repeated, and a group whose own correlations break the floor or are too thin to pass the positivity check at the full size. Otherwise it answers for correlations from -2 to 2 and variances from 1e-100 to 1e100, with one exception. If no decimals are given and several groups are within a rounding error of a floor of about 1e-10 or less, it may find no floats that fit between them, and then names the thinnest. Halving the floor makes room.
+
+## Decimals
+Give `repair_correlations` a number of decimals from 0 to 12, and the table that you publish is the one that your program goes on with.
+
+```stet
+import local/spd
+
+fn main() {
+  rows: List<List<F64>> = [[1.0, 1.0, 0.0], [1.0, 1.0, 1.0], [0.0, 1.0, 1.0]]
+  mended = spd.repair_correlations(rows, 1e-9, decimals: 2)
+  Console.print("{mended}")  // [[1, 0.76, 0.16], [0.76, 1, 0.76], [0.16, 0.76, 1]]
+
+  // The unrounded answer is 0.896, but 0.9 would break the floor.
+  pair = spd.repair_correlations([[1.0, 1.2], [1.2, 1.0]], 0.104, decimals: 2)
+  Console.print("{pair.get(0, 1)}")  // 0.89
+}
+```
+
+- **What's rounded.** Each entry that isn't kept is the float that typing a number with that many decimals gives, in the entry's own units, and is never -0. The diagonal and trusted entries keep all their digits, and so does a table that needs no repair. One whose mirrored entries differ always needs repair.
+- **The floor still holds.** You get the nearest decimals to the unrounded answer if they meet it. They often don't, and then it searches for others that are close, which needn't be the closest. It doesn't fail for lack of any, since zeros always fit.
+- **Time.** The search adds about 1 to 3 s at 200 rows, where the slowest call that was measured took 9 s in all. 30 rows take under 0.05 s, and 500 took up to 50 s.
+
+This is how far each table's furthest entry was from the unrounded answer, as the median and the worst case. The tables had variances of 1, and there were 1,000 for each figure, or 10 at 200 rows (bench/decimals/main.stet). A group had three rows.
+
+| Trusted groups | Decimals | 4 rows | 10 rows | 30 rows | 200 rows |
+|-|-:|-:|-:|-:|-:|
+| None | 2 | 0.006, 0.013 | 0.009, 0.017 | 0.015, 0.034 | 0.041, 0.062 |
+| | 3 | 0.0006, 0.0012 | 0.0009, 0.0017 | 0.0015, 0.0031 | 0.0037, 0.0062 |
+| Throughout, each 0.05 above the floor | 2 | 0.005, 0.013 | 0.012, 0.029 | 0.023, 0.047 | 0.14, 0.20 |
+| | 3 | 0.0005, 0.0012 | 0.0012, 0.0038 | 0.0021, 0.0034 | 0.0054, 0.0066 |
+| Throughout, each repaired before with the same floor and decimals | 2 | 0.006, 0.048 | 0.056, 0.31 | 0.39, 0.81 | 0.97, 0.99 |
+| | 3 | 0.0005, 0.0061 | 0.021, 0.17 | 0.14, 0.64 | 0.80, 1.0 |
+| One that touches the floor, as after a repair with no decimals | 2 | 0.85, 1.0 | 0.91, 1.0 | 0.94, 1.0 | 0.95, 0.99 |
+| | 3 | 0.11, 0.92 | 0.25, 1.0 | 0.39, 1.0 | 0.42, 0.99 |
+
+**So leave your trusted groups some room above the floor.** Few decimals fit beside a group that has none, and its entries with other rows can end up as far off as 0. If you'll trust a table later, repair it to a higher floor than you'll use then. Entries also end up near 0 if their variances are too small for the decimals, and their neighbors move to make up for it.
 
 ## Methods
 Leave `method` out for the accurate one. Distances by different methods can't be compared.
@@ -96,19 +132,21 @@ Proved, at every size, for calls that return:
 - `Symmetric(rows)` accepts just the rows that are square, finite, symmetric and not empty, and `Matrix(rows)` just those of them that pass the positivity check. Both hold the entries that you gave, except that a 0 and a -0 that mirror each other become the same.
 - No `Matrix` can exist that hasn't passed the positivity check, and `Matrix.of` accepts all that pass. The margin is at least n(n + 1) × 2.2e-16, twice the textbook bound on a factorization's rounding. That the check applies it rightly is only tested.
 - If symmetric rows pass `repair`'s test of the floor, it succeeds and returns your own entries. That the test recognizes every valid matrix that meets the floor is only tested.
-- `repair_correlations` returns your variances and your trusted entries exactly, or their average where mirrored entries differ. It never accepts a floor outside its range, or a row number that's out of range or repeated.
-- If symmetric rows with positive variances pass its test of the floor, and the floor and row numbers are valid, it succeeds and returns your own entries. That this test recognizes every valid table that meets the floor is only tested.
+- `repair_correlations` returns your variances and your trusted entries exactly, or their average where mirrored entries differ. It never accepts a floor or a number of decimals outside its range, or a row number that's out of range or repeated.
+- If symmetric rows with positive variances pass its test of the floor, and the floor, decimals and row numbers are valid, it succeeds and returns your own entries. That this test recognizes every valid table that meets the floor is only tested.
+- If you ask for decimals and the table is lopsided or fails that test, every entry that isn't kept is a result of the package's rounding to that many. That this rounding gives the float that you'd type, and never -0, is only tested.
 - A matrix's log determinant and its error were computed from its own entries, and the error is at most 0.5. So "within rounding" never excuses more than a factor of e in a computed determinant. That it's usually far smaller is only tested.
 - A blend or a path's point at 0 or 1 is exactly that end, unless the call fails. It does fail if the path as a whole is out of range.
 
 Checked on every call, with a proof that no answer skips the check:
 - The computed log determinant of a blend or a mean is between its inputs', within rounding.
-- What either repair returns passes its test of the floor.
+- What either repair returns passes its test of the floor, with decimals or without.
 
 Only tested:
 - That what passes the positivity check is truly positive definite, that comparisons and repair's floor are right, and that log determinants are within their stated errors. Random matrices up to 20 by 20 (6 by 6 for comparisons) are held to exact whole-number arithmetic. Matrices whose exact answers are known cover every size up to 40, and a few up to 257 (100 for repair).
 - That `repair_correlations` answers when it should, names the right row or group when it doesn't, and truly meets its floor. Random tables up to 20 by 20 are held to exact arithmetic.
 - That its answer is the nearest, against tables whose answers were chosen first, a slow model of adding one row, and one reference of 200 rows. The search stops when a bound on its error is under half the promise. With a group near the floor, it also stops once the answer has long stayed put, which is no guarantee.
+- That with decimals it answers whenever it would without, takes the nearest ones if they meet the floor, and otherwise stays close. No distance is promised.
 - That the margin and the stated errors are no larger than this page says, at those same sizes.
 - That the answers are accurate, against 60-digit references and the equations that define them, with eigenvalues that span 12 powers of ten and rows in very different units.
 - That answers are right for entries from anywhere among the floats, up to 4 by 4, against a model with 4,608-bit numbers. These tests allow for thinness and for the magnification above, so they say little where either leaves no right digits.
