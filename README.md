@@ -127,27 +127,30 @@ The times are for 3 by 3 and 200 by 200 matrices on one core, from bench/main.st
 - **`:out_of_range` means that floats can't hold the work.** An answer overflowed, underflowed or was too thin to pass the check, or eigenvalues spanned over 570 powers of ten. The faster methods meet this sooner than the accurate one, when the inputs' scales differ greatly. Log-Cholesky can meet it with 20 correlated rows, if one matrix is just 10,000 times the size of the other.
 
 ## What's proved, and what isn't
-Proved, at every size, for calls that return:
+Proved at every size, unless a call panics or never ends:
 - The rows of every `Matrix` and `Symmetric` are exactly symmetric.
 - `Symmetric(rows)` accepts just the rows that are square, finite, symmetric and not empty, and `Matrix(rows)` just those of them that pass the positivity check. Both hold the entries that you gave, except that a 0 and a -0 that mirror each other become the same.
-- No `Matrix` can exist that hasn't passed the positivity check, and `Matrix.of` accepts all that pass. The margin is at least n(n + 1) × 2.2e-16, twice the textbook bound on a factorization's rounding. That the check applies it rightly is only tested.
-- If symmetric rows pass `repair`'s test of the floor, it succeeds and returns your own entries. That the test recognizes every valid matrix that meets the floor is only tested.
+- Every `Matrix` has passed the positivity check, and `Matrix.of` accepts all that pass.
+- The positivity check's margin for n rows is at least n(n + 1) × 2.2e-16, twice the textbook bound on a factorization's rounding. That the check applies it rightly is only tested.
+- If your arguments are valid, and your rows are symmetric and pass a repair's own test of the floor, that repair succeeds and returns your entries untouched.
 - `repair_correlations` returns your variances and your trusted entries exactly, or their average where mirrored entries differ. It never accepts a floor or a number of decimals outside its range, or a row number that's out of range or repeated.
-- If symmetric rows with positive variances pass its test of the floor, and the floor, decimals and row numbers are valid, it succeeds and returns your own entries. That this test recognizes every valid table that meets the floor is only tested.
-- If you ask for decimals and the table is lopsided or fails that test, every entry that isn't kept is a result of the package's rounding to that many. That this rounding gives the float that you'd type, and never -0, is only tested.
-- A matrix's log determinant and its error were computed from its own entries, and the error is at most 0.5. So "within rounding" never excuses more than a factor of e in a computed determinant. That it's usually far smaller is only tested.
-- A blend or a path's point at 0 or 1 is exactly that end, unless the call fails. It does fail if the path as a whole is out of range.
+- If you ask for decimals and the table needs repair, every entry that isn't kept has been through the package's rounding to that many. The proof doesn't say which number was rounded, so zeros would meet it.
+- A matrix's `log_determinant` and its error were computed from its own entries, and the error is at most 0.5. So "within rounding" never excuses more than a factor of e (about 2.7) in a computed determinant.
+- If a blend or a path's point at 0 or 1 succeeds, it's exactly that end. It fails if the path as a whole is out of range.
 
 Checked on every call, with a proof that no answer skips the check:
 - The computed log determinant of a blend or a mean is between its inputs', within rounding.
-- What either repair returns passes its test of the floor, with decimals or without.
+- What either repair returns passes its own test of the floor, with decimals or without.
 
 Only tested:
-- That what passes the positivity check is truly positive definite, that comparisons and repair's floor are right, and that log determinants are within their stated errors. Random matrices up to 20 by 20 (6 by 6 for comparisons) are held to exact whole-number arithmetic. Matrices whose exact answers are known cover every size up to 40, and a few up to 257 (100 for repair).
+- That each repair's own test of the floor is right: it passes the valid matrices that meet the floor, and none that are more than a millionth of it short.
+- That what passes the positivity check is truly positive definite, that comparisons and `repair`'s floor are right, and that log determinants are within their stated errors. Random matrices up to 20 by 20 (6 by 6 for comparisons) are held to exact whole-number arithmetic. Matrices whose exact answers are known cover every size up to 40, and a few up to 257 (100 for repair).
 - That `repair_correlations` answers when it should, names the right row or group when it doesn't, and truly meets its floor. Random tables up to 20 by 20 are held to exact arithmetic.
 - That its answer is the nearest, against tables whose answers were chosen first, a slow model of adding one row, and one reference of 200 rows. The search stops when a bound on its error is under half the promise. With a group near the floor, it also stops once the answer has long stayed put, which is no guarantee.
-- That with decimals it answers whenever it would without, takes the nearest ones if they meet the floor, and otherwise stays close. No distance is promised.
-- That the margin and the stated errors are no larger than this page says, at those same sizes.
+- That with decimals it answers whenever it would without, gives the floats that you'd type and never -0, and takes the nearest decimals if they meet the floor.
+- That the margin and the stated errors are no larger than this page says, at the sizes that the positivity check is tested at.
 - That the answers are accurate, against 60-digit references and the equations that define them, with eigenvalues that span 12 powers of ten and rows in very different units.
 - That answers are right for entries from anywhere among the floats, up to 4 by 4, against a model with 4,608-bit numbers. These tests allow for thinness and for the magnification above, so they say little where either leaves no right digits.
 - That the iterations converge, even with many equal eigenvalues in mixed units, that reasonable inputs aren't refused, and that extreme ones don't panic.
+
+**Nothing ensures that a repair with decimals stays close.** Some kinds of table are tested for that. But with trusted groups and 2 decimals, a correlation can end up 0.9 off without warning, even if each group is 0.05 above the floor (see REVIEWS.md). Compare the answer with the unrounded one before you publish it.
