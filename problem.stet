@@ -19,6 +19,7 @@ pub type Problem =
   | no_such_row(Int)
   | repeated_row(Int)
   | unkeepable_group(Int)
+  | too_far(Position)
   | out_of_range
   | no_convergence
   | determinant_drifted
@@ -49,6 +50,7 @@ Problem is Shown {
       :repeated_row(row) => "row {row} appears twice among the trusted groups"
       :unkeepable_group(i) =>
         "group {i} can't be kept, since its own correlations break the floor or are too thin"
+      :too_far(at) => "rounding takes the correlation at row {at.row}, column {at.column} over 0.1 from the unrounded answer's, so ask for more decimals, or leave them out"
       :out_of_range => "the work needs a matrix that's too large, small or thin for 64-bit floats"
       :no_convergence => "the iteration didn't settle on an answer"
       :determinant_drifted => "rounding took the blend's determinant outside those of its inputs"

@@ -44,7 +44,34 @@ fn repair_waves(width: Int, decimals: Int) {
   }
 }
 
+// Both halves are trusted, and are 0.05 above the floor of 0.01.
+fn repair_halves(decimals: Int) {
+  groups = List.filled_by(size, row => row).chunks(100).map(group => copy group)
+  rows = List.filled_by(size, i => List.filled_by(size, j => {
+    F64(i - j).cos() * if i != j and i / 100 == j / 100 { 0.94 } else { 1.0 }
+  }))
+
+  start = Clock.monotonic()
+  answer: spd.Matrix? = spd.repair_correlations(rows, 0.01, groups, decimals) catch :too_far(_) {
+    none
+  }
+
+  took = Clock.monotonic() - start
+  Console.print("halves, with {decimals} decimals: {took}")
+  confirm("it takes under a minute", took < 60s)
+  repaired = answer else return confirm("only 2 decimals may be too few", decimals == 2)
+
+  unrounded = spd.repair_correlations(rows, 0.01, groups)
+  for i in 0..size {
+    for j in 0..i {
+      confirm("an entry is within 0.1", repaired.get(i, j).is_near(unrounded.get(i, j), 0.1))
+    }
+  }
+}
+
 fn main() {
   repair_waves(1, 3)
   repair_waves(5, 2)
+  repair_halves(2)
+  repair_halves(3)
 }

@@ -1,8 +1,8 @@
 // The cases that were asked for with a number of decimals, and those where another rule outranks
 // it.
 
-import spd { Problem, repair_correlations }
-import ./samples { Rows, diagonal }
+import spd { Position, Problem, repair_correlations }
+import ./samples { Rows, diagonal, rows_by }
 
 const higham: Rows = [[1.0, 1.0, 0.0], [1.0, 1.0, 1.0], [0.0, 1.0, 1.0]]
 
@@ -122,4 +122,73 @@ test "bad decimals are reported after the floor, and before the rows" {
   expect repair_correlations(rows, 0.0, decimals: 13) fails :bad_correlation_floor
   expect repair_correlations(rows, 0.1, decimals: 13) fails :bad_decimals
   expect repair_correlations(rows, 0.1, [[7]], 13) fails :bad_decimals
+}
+
+// These take tables whose variances are 1.
+fn expect_close(rows: Rows, floor: F64, groups: [List<Int>], decimals: Int) {
+  unrounded = repair_correlations(rows, floor, groups)
+  repaired = repair_correlations(rows, floor, groups, decimals)
+  for i in 0..rows.size {
+    for j in 0..i { expect repaired.get(i, j).is_near(unrounded.get(i, j), 0.1) }
+  }
+}
+
+fn expect_close_or_too_far(rows: Rows, floor: F64, groups: [List<Int>], decimals: Int) {
+  expect_close(rows, floor, groups, decimals) catch :too_far(_) {}
+}
+
+const halves_of_30 = List.filled_by(2, half => List.filled_by(15, k => 15 * half + k))
+
+test "decimals don't wipe out a table that's one entry from valid" {
+  var rows = rows_by(30, (i, j) => {
+    if i == j { 1.0 } else { (0.97 * F64(3 * (i - j)).cos()).round_to(2) }
+  })
+
+  expect rows[0][29] == 0.55
+  rows[0][29] = 0.57
+  rows[29][0] = 0.57
+  expect_close_or_too_far(rows, 0.01, halves_of_30, 2)
+  expect_close(rows, 0.01, halves_of_30, 3)
+  expect_close(rows, 0.01, [], 2)
+}
+
+test "nor one that was repaired with 3 decimals, and then changed by one step" {
+  waves = rows_by(30, (i, j) => F64(i - j).cos().round_to(3))
+  var rows = repair_correlations(waves, 0.01, decimals: 3).rows()
+  rows[0][29] = (rows[0][29] - 0.001).round_to(3)
+  rows[29][0] = rows[0][29]
+  expect_close_or_too_far(rows, 0.01, halves_of_30, 3)
+}
+
+test "a variance that's too small for the decimals doesn't drag other correlations down" {
+  rows: Rows = [[1.0, 0.99, 0.0094], [0.99, 1.0, 0.01], [0.0094, 0.01, 0.0001]]
+  expect repair_correlations(rows, 0.01, [[0, 2]], 2) fails :too_far(_)
+
+  repaired = repair_correlations(rows, 0.01, [[0, 2]], 4)
+  expect repaired.get(0, 1) == 0.9743 and repaired.get(1, 2) == 0.0098
+}
+
+test "a lopsided table is held to its average, however slightly its sides differ" {
+  lopsided: Rows = [[1e-4, 4.5e-5], [4.500000000000001e-5, 1e-4]]
+  even: Rows = [[1e-4, 4.5e-5], [4.5e-5, 1e-4]]
+  expect repair_correlations(lopsided, 1e-9, [], 3) fails :too_far(Position { row: 0, column: 1 })
+  expect repair_correlations(lopsided, 1e-9, [], 6).rows() == even
+  expect repair_correlations(even, 1e-9, [], 3).rows() == even
+}
+
+test "decimals may move a correlation by 0.1, and no further" {
+  rows: Rows = [[1.0, 1.2], [1.2, 1.0]]
+  expect repair_correlations(rows, 0.91, [], 0).rows() == diagonal([1.0, 1.0])
+  expect repair_correlations(rows, 0.89, [], 0) fails :too_far(Position { row: 0, column: 1 })
+  expect repair_correlations([[1.0, 0.05], [0.15, 1.0]], 0.1, [], 0).get(0, 1) == 0.0
+  expect repair_correlations([[1.0, 0.05], [0.1500001, 1.0]], 0.1, [], 0) fails :too_far(_)
+}
+
+test "that limit is on the correlation, and not on the entry" {
+  expect repair_correlations([[400.0, 720.0], [720.0, 900.0]], 0.104, [], 0).get(0, 1) == 537.0
+}
+
+test "being too far has a sentence of its own" {
+  sentence = "{Problem.too_far(Position { row: 3, column: 7 })}"
+  expect sentence.contains("row 3, column 7") and sentence.contains("more decimals")
 }
