@@ -154,6 +154,31 @@ test "with decimals, any such table is answered, by the nearest ones if they mee
   }
 }
 
+// The most that any correlation differs between two tables that have the same variances.
+fn furthest(a: Rows, b: Rows) -> F64 {
+  gaps = rows_by(a.size, (i, j) => (a[i][j] - b[i][j]).abs() / (a[i][i] * a[j][j]).sqrt())
+  gaps.flat_map(row => row).max() else panic("there is an entry")
+}
+
+// Thin groups, small variances and few decimals are what make it hard to stay close.
+test "with decimals, every correlation is within 0.1 of the unrounded answer's, or it says so" (
+  seed: u32,
+  small: SmallSize,
+  medium: MediumSize,
+) {
+  var rng = random.new(seed)
+  size = if rng.chance(0.8) { small } else { medium }
+  groups = random_groups(edit rng, size)
+  correlations = random_table(edit rng, size, groups, each(0.01, 0.06))
+  rows = in_mixed_units(edit rng, correlations, each(0.0, 3.0))
+  repaired = repair_correlations(rows, 0.01, groups, rng.below(5)) catch :too_far(at) {
+    expect 0 <= at.row < at.column < size and not is_kept(groups, at.row, at.column)
+    return
+  }
+
+  expect furthest(repaired.rows(), repair_correlations(rows, 0.01, groups).rows()) <= 0.1 + 1e-15
+}
+
 // Rounding every entry by up to half a step moves eigenvalues by about the root of the size, in
 // steps, so that's about how far the entries have to go to make room. Groups can stall the search
 // sooner, so they're allowed twice as much.
