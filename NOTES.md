@@ -1,8 +1,7 @@
 # Notes
 
 ## Open questions
-- **Does a lopsided table "need repair", if its average meets the floor?** It can't come back untouched, and an average such as 0.15000000000000002 is no use in a report. So it's taken to need repair, and its entries that aren't kept get the decimals that were asked for. It could instead come back as the plain average, as it does with no decimals.
-- **Should a repair with decimals fail if it can't stay close?** Beside a trusted group that has almost no room above the floor, it may find no decimals that fit but those near 0, which can be a whole correlation off (see Decimals in README.md). The owner prefers a table that's somewhat further off to a failure, and gave no limit, so it returns that table.
+None.
 
 ## Rules that must always hold
 1. Every matrix that I get back is exactly symmetric.
@@ -16,15 +15,18 @@
 9. A table whose correlations already meet the floor comes back from that repair untouched.
 10. When I ask for decimals, every entry that isn't kept in a table that needed repair has at most that many.
 11. When I don't, every answer is as it was before decimals could be asked for.
+12. When I ask for decimals, every correlation is within 0.1 of the unrounded answer's, or the call fails and says why.
 
 ## Other rules
-The owner has decided these six:
+The owner has decided these eight:
 - **There are three methods.** The accurate one is the affine-invariant geometry, and it's the default. Log-Euclidean is faster at means, and log-Cholesky at everything.
 - **"Within rounding" goes by each matrix's own estimate,** which stops at 0.5 in the logarithm. A blend's own estimate counts too, so a very thin log-Cholesky blend of two sharply known matrices is accepted with its determinant 0.5% off.
 - **A call answers even where rounding is magnified** (see Rounding in README.md). For example, the log-Euclidean midpoint of [[1, 1e-17], [1e-17, 1]] and [[1e-40, 0], [0, 1e40]] gets a first variance of 1e-20, where 3e-19 is right.
 - **Positivity wins over a tiny floor.** A matrix that meets the floor, but is too close to singular to pass the positivity check, is changed by both repairs. `repair` raises its diagonal by a rounding error's worth: at 500 rows and a diagonal of ones, a smallest eigenvalue of 5e-11 becomes 2e-10, even if the floor is 1e-11. `repair_correlations` moves only the entries that aren't kept.
 - **`is_at_least` forgives any shortfall within the margin,** since both matrices may have been rounded. So [[1e15 + 3, 1e15], [1e15, 1e15 + 3]] is "at least" 4.5 times the identity, though it's a third smaller in one direction.
 - **With no decimals given, `repair_correlations` fails if it can't round the nearest table to floats that meet the floor,** and names the thinnest group. That occasionally happens if several trusted groups touch a floor of about 1e-10 or less to the last digit, or a group passes its own check only by luck of rounding.
+- **A lopsided table needs repair, however slightly its sides differ.** So with decimals it's rounded, and the limit of 0.1 is measured from its average if that meets the floor.
+- **A repair with decimals fails if it can't stay close.** It needn't find every close table, and 1 decimal will often be too few.
 
 The rest:
 - A fraction outside 0 to 1 is refused, so a path can't be extended past its ends. If two matrices are too far apart to have a path, even a blend at 0 or 1 is refused.
@@ -33,10 +35,12 @@ The rest:
 - Both repairs average mirrored entries that differ, however much they differ, and it's the average that's kept. They refuse entries that aren't finite.
 - When `repair` raises eigenvalues, it also raises the diagonal by up to three times the positivity check's margin. So the result is truly above the floor, and repairing it again changes nothing. Below about 1e-308 floats have no room for that, and it may only touch the floor.
 - With no decimals given, `repair_correlations` returns the table with the least sum of squared changes to the correlations, to within 1e-6 in each. That's 0.001 if a trusted group's own smallest eigenvalue is within 0.01 of the floor.
-- It reports the first of these that's wrong: the floor, a number of decimals outside 0 to 12, the rows, a variance that isn't above 0, a row number that's out of range or repeated, and a group that can't be kept. Bad decimals and row numbers are refused even if the table needs no repair. An empty group has no effect, but has a place in the list.
+- It reports the first of these that's wrong: the floor, a number of decimals outside 0 to 12, the rows, a variance that isn't above 0, a row number that's out of range or repeated, a group that can't be kept, and decimals that are too far. Bad decimals and row numbers are refused even if the table needs no repair. An empty group has no effect, but has a place in the list.
 - A group can't be kept if its own correlations break the floor or fail the positivity check. Both are judged with the rounding margin of the whole table.
-- Apart from the last decision above, it otherwise answers, for correlations from -2 to 2 and variances from 1e-100 to 1e100. Beyond those it may fail openly.
+- Apart from the decision above on groups that touch a tiny floor, it otherwise answers, for correlations from -2 to 2 and variances from 1e-100 to 1e100. Beyond those it may fail openly.
 - What it changes is then shrunk by a share of about 1e-10, so that rounding can't take it back under the floor. The share can grow to 5e-5 if a group touches a tiny floor.
 - With decimals, each entry that isn't kept is the unrounded answer's, taken to the nearest number that has that many in its own units. It's the float that typing that number gives, and never -0.
-- Rules 7 to 9 outrank that. Kept entries and untouched tables keep all their digits. If the nearest numbers would break the floor, it returns others that are close and meet it, so asking for decimals never makes a call fail.
+- Rules 7 to 9 outrank that. Kept entries and untouched tables keep all their digits. If the nearest numbers would break the floor, it searches for others that meet it and are within 0.1.
+- The entry that's named as too far is the first, row by row, whose own nearest number is too far. If there's none, it's the first that's too far in the closest table that was found. A move that's within a rounding error of 0.1 may go either way.
+- Where floats leave no unrounded answer, as with groups that touch a tiny floor, decimals are held to within 0.1 of the nearest table all the same.
 - A matrix has at least one row, and no largest size.

@@ -4,7 +4,8 @@ part of spd
 // diagonal and have no eigenvalue of their correlations below `floor`. Each of the `trusted` groups
 // lists some rows, and the entries that join two rows of one group are kept too. If the rows
 // already meet the floor, they come back untouched. Otherwise, if `decimals` is given, the entries
-// that aren't kept are rounded to that many, in a way that still meets the floor.
+// that aren't kept are rounded to that many, in a way that still meets the floor. It fails if it
+// finds none that keep every correlation within 0.1 of the unrounded answer's.
 pub fn repair_correlations(
   rows: [List<F64>],
   floor: F64,

@@ -1,5 +1,8 @@
 part of spd
 
+// How far decimals may take a correlation from the unrounded answer's.
+const max_move = 0.1
+
 // Returns a matrix that meets the floor with that many decimals, where the groups have passed their
 // check. If `given` already meets it, then it's the average of a lopsided table.
 fn completed_in_decimals(given: Symmetric, labels: [Int], floor: F64, places: Places) -> Symmetric
@@ -18,7 +21,7 @@ fn completed_in_decimals(given: Symmetric, labels: [Int], floor: F64, places: Pl
 
 // Rounds the entries that join rows with different labels. A repaired table touches the floor, so
 // the nearest decimals often break it. Then it's shrunk until they fit, and moved back as far as
-// the floor allows.
+// the floor allows. It fails if that's not close enough.
 fn Symmetric.in_decimals(self, labels: [Int], floor: F64, places: Places) -> Symmetric
     fails Problem {
   require labels.size == @size()
@@ -30,6 +33,9 @@ fn Symmetric.in_decimals(self, labels: [Int], floor: F64, places: Places) -> Sym
   }
 
   nearest = @with_decimals(labels, places, (i, j) => @get(i, j))
+
+  // If even these are too far, no search can help.
+  if @find_too_far(nearest) is some(at) { fail :too_far(at) }
   if nearest.meets_correlation_floor(floor) { return nearest }
 
   var best = @shrunk_to_fit(labels, floor, places)
@@ -45,7 +51,15 @@ fn Symmetric.in_decimals(self, labels: [Int], floor: F64, places: Places) -> Sym
     }
   }
 
+  if @find_too_far(best) is some(at) { fail :too_far(at) }
   best
+}
+
+fn Symmetric.find_too_far(self, moved: Symmetric) -> Position? {
+  roots = List.filled_by(@size(), i => @get(i, i).sqrt())
+  find_above_diagonal(@size(), (i, j) => {
+    not (((moved.get(i, j) - @get(i, j)) / roots[i] / roots[j]).abs() <= max_move)
+  })
 }
 
 // These run from about 1e-12 to exactly 1, where only the groups are left, which always fits.

@@ -68,29 +68,41 @@ test "variances and trusted entries keep all their digits" {
 
 test "if the nearest decimals would break the floor, the next ones are taken" {
   (floor, decimals, entry) =
-    each((1e-9, 2, 0.99), (0.104, 2, 0.89), (1e-300, 3, 0.999), (0.1, 0, 0.0))
+    each((1e-9, 2, 0.99), (0.104, 2, 0.89), (1e-300, 3, 0.999), (0.14, 1, 0.8))
   sign = each(1.0, -1.0)
   rows: Rows = [[1.0, 1.2 * sign], [1.2 * sign, 1.0]]
   expect repair_correlations(rows, floor, [], decimals).get(0, 1) == entry * sign
 }
 
+// The nearest decimal is 1, which is close enough but breaks the floor.
+test "if the next decimals are too far, it fails" {
+  entry = each(1.2, -1.2)
+  rows: Rows = [[1.0, entry], [entry, 1.0]]
+  expect repair_correlations(rows, each(0.05, 0.1), [], 0) fails :too_far(Position {
+    row: 0,
+    column: 1,
+  })
+}
+
 // The entry that joins rows 0 and 1 is nearest to 0.01, which would be a correlation of 1.25.
-test "rows that are too small for the decimals don't drag the others down" {
+test "rows that are too small for the decimals are named, and more decimals do" {
   rows: Rows = [
     [0.008, 0.009, 0.0, 0.0],
     [0.009, 0.008, 0.0, 0.0],
     [0.0, 0.0, 1.0, 0.87],
     [0.0, 0.0, 0.87, 1.0],
   ]
-  repaired = repair_correlations(rows, 0.1, decimals: 2)
-  expect repaired.get(0, 1) == 0.0 and repaired.get(2, 3) == 0.87
+  expect repair_correlations(rows, 0.1, [], 2) fails :too_far(Position { row: 0, column: 1 })
+
+  repaired = repair_correlations(rows, 0.1, decimals: 3)
+  expect repaired.get(0, 1) == 0.007 and repaired.get(2, 3) == 0.87
 }
 
 test "decimals that only touch the floor are taken" {
   expect repair_correlations([[1.0, 1.2], [1.2, 1.0]], 0.1, decimals: 2).get(0, 1) == 0.9
 }
 
-test "groups that leave no room for floats are only refused if no decimals are given" {
+test "groups that leave no room for floats are only blamed if no decimals are given" {
   rows: Rows = [
     [6.0, 7.348469228342186, 0.0, 0.0, 9.0, 2.0],
     [7.348469228342186, 9.0, -5.0, -7.0, 10.0, -9.0],
@@ -102,8 +114,13 @@ test "groups that leave no room for floats are only refused if no decimals are g
   groups: List<List<Int>> = [[0, 1], [2, 3], [4, 5]]
   expect repair_correlations(rows, 1e-12, groups) fails :unkeepable_group(2)
 
-  repaired = repair_correlations(rows, 1e-12, groups, each(0..=12))
+  // It's luck that close ones fit with 10 decimals. With any other number, only zeros are found.
+  repaired = repair_correlations(rows, 1e-12, groups, 10)
   for i in 0..6 by 2 { expect repaired.get(i, i + 1) == rows[i][i + 1] }
+  decimals = each(0..=12)
+  if decimals != 10 {
+    expect repair_correlations(rows, 1e-12, groups, decimals) fails :too_far(_)
+  }
 }
 
 test "a group that breaks the floor is still refused" {
@@ -186,6 +203,13 @@ test "decimals may move a correlation by 0.1, and no further" {
 
 test "that limit is on the correlation, and not on the entry" {
   expect repair_correlations([[400.0, 720.0], [720.0, 900.0]], 0.104, [], 0).get(0, 1) == 537.0
+}
+
+test "being too far is reported last" {
+  rows: Rows = [[1.0, 0.95, 0.5], [0.95, 1.0, 0.5], [0.5, 0.5, 1.0]]
+  expect repair_correlations(rows, 0.1, [], 0) fails :too_far(_)
+  expect repair_correlations(rows, 0.1, [[3]], 0) fails :no_such_row(3)
+  expect repair_correlations(rows, 0.1, [[0, 1]], 0) fails :unkeepable_group(0)
 }
 
 test "being too far has a sentence of its own" {

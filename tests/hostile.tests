@@ -54,12 +54,16 @@ test "whatever is repaired with extreme variances and arbitrary entries is valid
   expect_valid(() => spd.repair_correlations(rows, each(5e-324, 0.4), [[0, 1]]))
 }
 
-test "asking for decimals never makes such a repair fail" (shape: Shape, correlation: Correlation) {
+test "asking for decimals only makes such a repair fail as too far" (
+  shape: Shape,
+  correlation: Correlation,
+) {
   var rows = shape.rows()
   rows[2][0] = (1.0 + extreme_correlations[correlation]) * rows[0][0].sqrt() * rows[2][2].sqrt()
   rows[0][2] = rows[2][0]
   floor = each(5e-324, 0.4)
   groups = each<List<List<Int>>>([], [[0, 1]])
   _ = spd.repair_correlations(rows, floor, groups) catch _ { return }
-  expect exact.is_positive(spd.repair_correlations(rows, floor, groups, each(0, 12)).rows())
+  repaired = spd.repair_correlations(rows, floor, groups, each(0, 12)) catch :too_far(_) { return }
+  expect exact.is_positive(repaired.rows())
 }

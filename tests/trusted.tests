@@ -124,9 +124,15 @@ fn retyped(rows: Rows, groups: Groups, decimals: Int) -> Rows {
 // These tell 0 from -0.
 fn bits_of(rows: Rows) -> List<u64> { rows.flat_map(row => row.map(entry => entry.bits())) }
 
+// The most that any correlation differs between two tables that have the same variances.
+fn furthest(a: Rows, b: Rows) -> F64 {
+  gaps = rows_by(a.size, (i, j) => (a[i][j] - b[i][j]).abs() / (a[i][i] * a[j][j]).sqrt())
+  gaps.flat_map(row => row).max() else panic("there is an entry")
+}
+
 type Decimals = Int where 0 <= it <= 12
 
-test "with decimals, any such table is answered, by the nearest ones if they meet the floor" (
+test "with decimals, any such table gets the nearest ones if they meet the floor and are close" (
   seed: u32,
   small: SmallSize,
   medium: MediumSize,
@@ -138,26 +144,22 @@ test "with decimals, any such table is answered, by the nearest ones if they mee
   groups = random_groups(edit rng, size)
   correlations = random_table(edit rng, size, groups, least)
   rows = in_mixed_units(edit rng, correlations, [0.0, 2.0, 10.0, 100.0][rng.below(4)])
-  expect_promises(rows, floor, groups, decimals)
-
   unrounded = repair_correlations(rows, floor, groups).rows()
-  repaired = repair_correlations(rows, floor, groups, decimals).rows()
+  nearest = retyped(unrounded, groups, decimals)
+  is_fitting = exact.exceeds(nearest, floors_of(rows, max(floor, 2.0 * margin(size))))
+  repaired = repair_correlations(rows, floor, groups, decimals).rows() catch :too_far(_) {
+    expect unrounded != rows and not (is_fitting and furthest(nearest, unrounded) <= 0.1)
+    return
+  }
+
+  expect_promises(rows, floor, groups, decimals)
   if unrounded == rows {
     expect repaired == rows
     return
   }
 
   expect bits_of(repaired) == bits_of(retyped(repaired, groups, decimals))
-  nearest = retyped(unrounded, groups, decimals)
-  if exact.exceeds(nearest, floors_of(rows, max(floor, 2.0 * margin(size)))) {
-    expect repaired == nearest
-  }
-}
-
-// The most that any correlation differs between two tables that have the same variances.
-fn furthest(a: Rows, b: Rows) -> F64 {
-  gaps = rows_by(a.size, (i, j) => (a[i][j] - b[i][j]).abs() / (a[i][i] * a[j][j]).sqrt())
-  gaps.flat_map(row => row).max() else panic("there is an entry")
+  if is_fitting { expect repaired == nearest }
 }
 
 // Thin groups, small variances and few decimals are what make it hard to stay close.
