@@ -50,6 +50,19 @@ pub fn repair_correlations(
     0.0 < floor <= 1.0 and are_decimals(decimals) and are_groups(trusted, rows.size)
   }
 
+  // Each answer follows from one unrounded table, which lets proved.stet compare two calls.
+  claim if succeeds {
+    if symmetrized(rows).meets_correlation_floor(floor) {
+      follows(result.symmetric, symmetrized(rows), decimals)
+    } else {
+      follows(
+        result.symmetric,
+        completed(symmetrized(rows), labels_of(trusted, rows.size), floor).table,
+        decimals,
+      )
+    }
+  }
+
   if not (0.0 < floor <= 1.0) { fail :bad_correlation_floor }
   if decimals is some(count) and Places.of(count) is none { fail :bad_decimals }
   given = symmetrized(rows)
@@ -58,17 +71,22 @@ pub fn repair_correlations(
   }
 
   labels = labels_of(trusted, given.size())
-  if given.meets_correlation_floor(floor) and (decimals is none or is_symmetric(rows)) {
-    return Matrix.of(given)
-  }
+  meets_floor = given.meets_correlation_floor(floor)
+  if meets_floor and (decimals is none or is_symmetric(rows)) { return Matrix.of(given) }
 
   check_groups(given, labels, trusted.size, floor)
-  repaired = match decimals {
-    none => completed(given, labels, floor, is_draft: false)
-    some(places) => completed_in_decimals(given, labels, floor, places)
+  unrounded = if meets_floor { Unrounded { table: given } } else { completed(given, labels, floor) }
+  if decimals is some(places) {
+    return Matrix.of(unrounded.table.in_decimals(labels, floor, places))
   }
 
-  Matrix.of(repaired)
+  if unrounded.problem is some(problem) { fail problem }
+  Matrix.of(unrounded.table)
+}
+
+// Takes an amount in the units of the entry at (row, column).
+fn Symmetric.as_correlation(self, amount: F64, row: Int, column: Int) -> F64 {
+  amount / @get(row, row).sqrt() / @get(column, column).sqrt()
 }
 
 fn is_symmetric(rows: [List<F64>]) -> Bool {
@@ -162,14 +180,17 @@ fn Symmetric.with_free_entries(self, labels: [Int], entry: fn(Int, Int) -> F64) 
 // leave room for their rounding. The first of these nearly always does, and the last is under 1e-4.
 const shrinks = List.filled_by(40, k => 1e-10 * F64(1.4).powi(k))
 
-// Returns the nearest matrix that meets the floor, where the groups have passed their check. A
-// draft is going to be rounded again, so it may miss the floor if no floats are found that fit.
-fn completed(given: Symmetric, labels: [Int], floor: F64, is_draft: Bool) -> Symmetric
-    fails Problem {
+// If no floats were found that fit, the table misses the floor and `problem` says why. Decimals can
+// still start from it.
+data Unrounded { table: Symmetric, problem: Problem? = none }
+
+// Returns the nearest matrix that meets the floor, where the groups have passed their check.
+fn completed(given: Symmetric, labels: [Int], floor: F64) -> Unrounded fails Problem {
   require labels.size == given.size()
 
   claim if succeeds {
-    (is_draft or result.meets_correlation_floor(floor)) and keeps_groups(result, given, labels)
+    (result.problem is not none or result.table.meets_correlation_floor(floor))
+      and keeps_groups(result.table, given, labels)
   }
 
   roots = List.filled_by(given.size(), i => given.get(i, i).sqrt())
@@ -186,18 +207,19 @@ fn completed(given: Symmetric, labels: [Int], floor: F64, is_draft: Bool) -> Sym
         rounded(shrunk.get(i, j), grain) * roots[i] * roots[j]
       })
 
-      if repaired.meets_correlation_floor(floor) { return repaired }
+      if repaired.meets_correlation_floor(floor) { return Unrounded { table: repaired } }
     }
   }
 
-  if is_draft {
-    nearest = found.shrunk(0.0)
-    return given.with_free_entries(labels, (i, j) => nearest.get(i, j) * roots[i] * roots[j])
-  }
+  nearest = found.shrunk(0.0)
+  table = given.with_free_entries(labels, (i, j) => nearest.get(i, j) * roots[i] * roots[j])
 
   // Only a group that's within a rounding error of failing its check leaves so little room.
-  if found.thinnest >= 0 { fail :unkeepable_group(found.thinnest) }
-  fail :out_of_range
+  if found.thinnest >= 0 {
+    return Unrounded { table, problem: :unkeepable_group(found.thinnest) }
+  }
+
+  Unrounded { table, problem: :out_of_range }
 }
 
 fn rounded(x: F64, grain: F64) -> F64 {
@@ -223,6 +245,10 @@ spec fn are_together(trusted: [List<Int>], i: Int, j: Int) -> Bool {
 
 spec fn are_decimals(decimals: Int?) -> Bool {
   if decimals is some(count) { 0 <= count <= 12 } else { true }
+}
+
+spec fn follows(answer: Symmetric, unrounded: Symmetric, decimals: Int?) -> Bool {
+  identical(answer, unrounded) or (decimals is not none and is_close(answer, unrounded))
 }
 
 spec fn keeps_groups(repaired: Symmetric, given: Symmetric, labels: [Int]) -> Bool {

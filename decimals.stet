@@ -3,22 +3,6 @@ part of spd
 // How far decimals may take a correlation from the unrounded answer's.
 const max_move = 0.1
 
-// Returns a matrix that meets the floor with that many decimals, where the groups have passed their
-// check. If `given` already meets it, then it's the average of a lopsided table.
-fn completed_in_decimals(given: Symmetric, labels: [Int], floor: F64, places: Places) -> Symmetric
-    fails Problem {
-  require labels.size == given.size()
-
-  claim if succeeds {
-    result.meets_correlation_floor(floor)
-      and keeps_groups(result, given, labels)
-      and has_decimals(result, labels, places)
-  }
-
-  if given.meets_correlation_floor(floor) { return given.in_decimals(labels, floor, places) }
-  completed(given, labels, floor, is_draft: true).in_decimals(labels, floor, places)
-}
-
 // Rounds the entries that join rows with different labels. A repaired table touches the floor, so
 // the nearest decimals often break it. Then it's shrunk until they fit, and moved back as far as
 // the floor allows. It fails if that's not close enough.
@@ -30,6 +14,7 @@ fn Symmetric.in_decimals(self, labels: [Int], floor: F64, places: Places) -> Sym
     result.meets_correlation_floor(floor)
       and keeps_groups(result, self, labels)
       and has_decimals(result, labels, places)
+      and is_close(result, self)
   }
 
   nearest = @with_decimals(labels, places, (i, j) => @get(i, j))
@@ -56,9 +41,12 @@ fn Symmetric.in_decimals(self, labels: [Int], floor: F64, places: Places) -> Sym
 }
 
 fn Symmetric.find_too_far(self, moved: Symmetric) -> Position? {
-  roots = List.filled_by(@size(), i => @get(i, i).sqrt())
+  require moved.size() == @size()
+
+  claim if result is none { is_close(moved, self) }
+
   find_above_diagonal(@size(), (i, j) => {
-    not (((moved.get(i, j) - @get(i, j)) / roots[i] / roots[j]).abs() <= max_move)
+    not (@as_correlation(moved.get(i, j) - @get(i, j), i, j).abs() <= max_move)
   })
 }
 
@@ -99,6 +87,14 @@ fn Symmetric.with_decimals(
 }
 
 // The claims are written in these terms, which are never compiled.
+
+spec fn is_close(moved: Symmetric, table: Symmetric) -> Bool {
+  moved.size() == table.size() and every i in 0..table.size() {
+    every j in i + 1..table.size() {
+      table.as_correlation(moved.get(i, j) - table.get(i, j), i, j).abs() <= max_move
+    }
+  }
+}
 
 spec fn is_rounded(entry: F64, places: Places) -> Bool {
   any x: F64 { identical(entry, decimal.nearest(x, places)) }

@@ -13,8 +13,11 @@ pub proof fn decimals_stay_close(
       and repair_correlations(rows, floor, trusted, decimals) returns rounded {
     every i in 0..rows.size {
       every j in i + 1..rows.size {
-        ((rounded.get(i, j) - unrounded.get(i, j)) / rows[i][i].sqrt() / rows[j][j].sqrt()).abs()
-          <= 0.1
+        identical(rounded.get(i, j), unrounded.get(i, j))
+          or (
+            (rounded.get(i, j) - unrounded.get(i, j)) / unrounded.get(i, i).sqrt()
+              / unrounded.get(j, j).sqrt()
+          ).abs() <= 0.1
       }
     }
   }
