@@ -15,6 +15,7 @@ pub type Problem =
   | bad_floor
   | bad_correlation_floor
   | bad_decimals
+  | one_triangle
   | bad_variance(Int)
   | no_such_row(Int)
   | repeated_row(Int)
@@ -45,6 +46,7 @@ Problem is Shown {
       :bad_floor => "a floor must be finite and above 0"
       :bad_correlation_floor => "a floor for correlations must be above 0 and at most 1"
       :bad_decimals => "a number of decimals must be from 0 to 12"
+      :one_triangle => "only one side of the diagonal has entries, so fill in the other triangle"
       :bad_variance(row) => "the diagonal entry of row {row} must be above 0"
       :no_such_row(row) => "a trusted group names row {row}, which the matrix doesn't have"
       :repeated_row(row) => "row {row} appears twice among the trusted groups"

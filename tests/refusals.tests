@@ -1,0 +1,60 @@
+// Tables that hold something other than measurements, which a repair would only disguise.
+
+import spd { Position, Problem, repair, repair_correlations }
+import ./samples { Rows, rows_by }
+
+const upper: Rows = [[1.0, 0.9, 0.8], [0.0, 1.0, 0.7], [0.0, 0.0, 1.0]]
+
+fn transposed(rows: Rows) -> Rows { rows_by(rows.size, (i, j) => rows[j][i]) }
+
+fn expect_one_triangle(rows: Rows) {
+  expect repair(rows, 1e-9) fails :one_triangle
+  expect repair_correlations(rows, 1e-9, [], each<Int?>(none, 2)) fails :one_triangle
+}
+
+fn expect_averaged(rows: Rows, average: Rows) {
+  expect repair(rows, 0.1).rows() == average
+  expect repair_correlations(rows, 0.1).rows() == average
+}
+
+test "a table with only one triangle filled in is refused" {
+  expect_one_triangle(each<Rows>(upper, transposed(upper), [[1e-12, 1e-13], [0.0, 1e-12]]))
+  expect repair_correlations(upper, 1e-9, [[0, 1]]) fails :one_triangle
+  expect "{Problem.one_triangle}".contains("fill in the other triangle")
+}
+
+test "other lopsided tables are averaged" {
+  expect_averaged([[1.0, 1e-7], [0.0, 1.0]], [[1.0, 5e-8], [5e-8, 1.0]])
+  expect_averaged(
+    [[1.0, 0.9, 0.0], [0.0, 1.0, 0.0], [0.2, 0.0, 1.0]],
+    [[1.0, 0.45, 0.1], [0.45, 1.0, 0.0], [0.1, 0.0, 1.0]],
+  )
+}
+
+test "noise ends at exactly a millionth, in any units" {
+  (a, b, noise) = each((1.0, 1.0, 1e-6), (3.0, 3.0, 3e-6), (100.0, 100.0, 1e-4), (4.0, 9.0, -6e-6))
+  expect_averaged([[a, noise], [0.0, b]], [[a, noise / 2.0], [noise / 2.0, b]])
+  expect_one_triangle([[a, noise * (1.0 + 1e-13)], [0.0, b]])
+}
+
+test "noise goes by the sizes of the diagonal entries, and there's none beside a 0" {
+  expect repair([[-4.0, 5e-6], [0.0, 9.0]], 1.0).get(1, 1).is_near(9.0, 1e-9)
+  expect_one_triangle([[-4.0, 7e-6], [-0.0, 9.0]])
+  expect_one_triangle([[1e300, 1e-300], [0.0, 0.0]])
+}
+
+test "one triangle is reported after the floor, the decimals and the rows, and before a variance" {
+  rows: Rows = [[1.0, 999.0], [0.0, 0.0]]
+  expect repair(rows, 0.0) fails :bad_floor
+  expect repair_correlations(rows, 0.0) fails :bad_correlation_floor
+  expect repair_correlations(rows, 0.1, [], 13) fails :bad_decimals
+  expect repair_correlations(rows, 0.1) fails :one_triangle
+
+  ragged: Rows = [[1.0, 999.0], [0.0]]
+  expect repair(ragged, 0.1) fails :not_square
+  expect repair_correlations(ragged, 0.1) fails :not_square
+
+  endless: Rows = [[1.0, 999.0], [0.0, F64.infinity()]]
+  expect repair(endless, 0.1) fails :not_finite(Position { row: 1, column: 1 })
+  expect repair_correlations(endless, 0.1) fails :not_finite(Position { row: 1, column: 1 })
+}
