@@ -27,6 +27,7 @@ pub fn repair_correlations(
   }
 
   claim if succeeds { result.symmetric.meets_correlation_floor(floor) }
+  claim if succeeds { not has_one_triangle(rows) }
   claim if is_well_formed(rows)
       and 0.0 < floor <= 1.0
       and are_decimals(decimals)

@@ -16,6 +16,7 @@ pub fn repair(rows: [List<F64>], floor: F64) -> Matrix fails Problem {
   }
 
   claim if succeeds { result.symmetric.meets_floor(floor) }
+  claim if succeeds { not has_one_triangle(rows) }
 
   if not is_floor(floor) { fail :bad_floor }
   symmetric = symmetrized(rows)
@@ -78,4 +79,23 @@ fn raised_to_floor(take lower: Square, floor: F64) -> Square fails Problem {
   headroom = 1.0 + 2.0 * margin
   for i in 0..lower.size { raised.set(i, i, (raised.get(i, i) + floor) * headroom) }
   raised
+}
+
+// The claims are written in these terms, which are never compiled.
+
+// Whether some entry is more than noise, and the other side of the diagonal is all zeros.
+spec fn has_one_triangle(rows: [List<F64>]) -> Bool {
+  any i in 0..rows.size {
+    any j in 0..rows.size {
+      i != j
+        and rows[i][j] != 0.0
+        and not (rows[i][j].abs() / rows[i][i].abs().sqrt() / rows[j][j].abs().sqrt()
+          <= 1.000000000000004e-6)
+        and every k in 0..rows.size {
+          every l in k + 1..rows.size {
+            (if i < j { rows[l][k] } else { rows[k][l] }) == 0.0
+          }
+        }
+    }
+  }
 }

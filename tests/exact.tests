@@ -58,6 +58,23 @@ pub fn exceeds_when_lifted(a: List<List<F64>>, b: List<List<F64>>, share: F64) -
   positive_determinant(difference) is not none
 }
 
+// Whether an entry's size is over `times / per` of the root of the size of `a` times `b`.
+pub fn is_over(entry: F64, times: Int, per: Int, a: F64, b: F64) -> Bool {
+  whole = in_whole_numbers([[[entry, a.abs(), b.abs()]]])[0][0]
+  square = whole[0].mul(whole[0]).mul_int(per * per)
+  square.sub(whole[1].mul(whole[2]).mul_int(times * times)).sign() > 0
+}
+
+// Whether one side of the diagonal is all zeros, and the other has more than noise.
+pub fn has_one_triangle(rows: List<List<F64>>) -> Bool {
+  places = List.filled_by(rows.size, i => List.filled_by(i, j => (i, j))).flat_map(row => row)
+  sides = [places, places.map(((i, j)) => (j, i))]
+  sides.any(side => side.all(((i, j)) => rows[i][j] == 0.0))
+    and sides.any(
+      side => side.any(((i, j)) => is_over(rows[i][j], 1, 1_000_000, rows[i][i], rows[j][j]))
+    )
+}
+
 // Only the last step rounds, which takes the logarithm of the exact determinant's leading bits.
 pub fn log_determinant(rows: List<List<F64>>) -> F64 {
   whole = positive_determinant(in_whole_numbers([rows])[0]) else panic("the matrix is positive")
@@ -85,6 +102,7 @@ pub fn thinness(rows: List<List<F64>>) -> F64 {
 expect exceeds_when_lifted([[4.0]], [[4.9]], 0.25)
   and not exceeds_when_lifted([[4.0]], [[5.0]], 0.25)
 
+expect is_over(-3.1, 1, 2, 4.0, -9.0) and not is_over(3.0, 1, 2, 4.0, 9.0)
 expect thinness([[2.0, 2.0], [2.0, 4.0]]) == 4.0
 expect log_determinant([[2.0, 1.0], [1.0, 3.0]]).is_near(F64(5).ln(), 1e-15)
 expect is_positive([[2.0, 1.0], [1.0, 0.5000000000000001]])

@@ -1,7 +1,9 @@
 // Tables that hold something other than measurements, which a repair would only disguise.
 
+import random
 import spd { Position, Problem, repair, repair_correlations }
-import ./samples { Rows, rows_by }
+import ./exact
+import ./samples { Rows, SmallSize, extreme_variances, rows_by }
 
 const upper: Rows = [[1.0, 0.9, 0.8], [0.0, 1.0, 0.7], [0.0, 0.0, 1.0]]
 
@@ -57,4 +59,31 @@ test "one triangle is reported after the floor, the decimals and the rows, and b
   endless: Rows = [[1.0, 999.0], [0.0, F64.infinity()]]
   expect repair(endless, 0.1) fails :not_finite(Position { row: 1, column: 1 })
   expect repair_correlations(endless, 0.1) fails :not_finite(Position { row: 1, column: 1 })
+}
+
+fn problem_of(work: fn() -> spd.Matrix fails Problem) -> Problem? {
+  _ = work() catch problem { return problem }
+  none
+}
+
+test "just the tables with one triangle are refused for it, whatever their diagonals" (
+  seed: u32,
+  size: SmallSize,
+) {
+  var rng = random.new(seed)
+  diagonals = extreme_variances.map(x => x) + [0.0, -4.0]
+  own = List.filled_by(size, _ => diagonals[rng.below(diagonals.size)])
+  shares = [0.0, -0.0, 0.9999999e-6, -1.0000001e-6, 0.9]
+  filled = [0.0, 0.1, 1.0]
+  (above, below) = (filled[rng.below(3)], filled[rng.below(3)])
+  rows = rows_by(size, (i, j) => {
+    if i == j { return own[i] }
+    if not rng.chance(if i < j { above } else { below }) { return 0.0 }
+    if rng.chance(0.1) { return 5e-324 }
+    shares[rng.below(shares.size)] * own[i].abs().sqrt() * own[j].abs().sqrt()
+  })
+
+  is_halved = exact.has_one_triangle(rows)
+  expect (problem_of(() => repair(rows, 0.1)) is some(:one_triangle)) == is_halved
+  expect (problem_of(() => repair_correlations(rows, 0.1)) is some(:one_triangle)) == is_halved
 }
