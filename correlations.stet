@@ -72,17 +72,43 @@ pub fn repair_correlations(
   }
 
   labels = labels_of(trusted, given.size())
-  meets_floor = given.meets_correlation_floor(floor)
-  if meets_floor and (decimals is none or is_symmetric(rows)) { return Matrix.of(given) }
-
-  check_groups(given, labels, trusted.size, floor)
-  unrounded = if meets_floor { Unrounded { table: given } } else { completed(given, labels, floor) }
-  if decimals is some(places) {
-    return Matrix.of(unrounded.table.in_decimals(labels, floor, places))
+  if given.meets_correlation_floor(floor) and (decimals is none or is_symmetric(rows)) {
+    return Matrix.of(given)
   }
 
+  check_groups(given, labels, trusted.size, floor)
+  Matrix.of(mended(given, labels, floor, decimals))
+}
+
+// Takes a table that needs repair, and whose groups have passed their check.
+fn mended(given: Symmetric, labels: [Int], floor: F64, decimals: Places?) -> Symmetric
+    fails Problem {
+  require labels.size == given.size()
+
+  claim if succeeds {
+    result.meets_correlation_floor(floor) and keeps_groups(result, given, labels)
+  }
+
+  claim if succeeds {
+    if given.meets_correlation_floor(floor) {
+      follows(result, given, decimals)
+    } else {
+      follows(result, completed(given, labels, floor).table, decimals)
+    }
+  }
+
+  claim if succeeds and decimals is some(places) { has_decimals(result, labels, places) }
+
+  // The average of a lopsided table may meet the floor already.
+  unrounded = if given.meets_correlation_floor(floor) {
+    Unrounded { table: given }
+  } else {
+    completed(given, labels, floor)
+  }
+
+  if decimals is some(places) { return unrounded.table.in_decimals(labels, floor, places) }
   if unrounded.problem is some(problem) { fail problem }
-  Matrix.of(unrounded.table)
+  unrounded.table
 }
 
 // Takes an amount in the units of the entry at (row, column).

@@ -1,7 +1,8 @@
 part of spd
 
 // Returns the nearest symmetric matrix that has no eigenvalue below `floor`. The rows may be
-// lopsided, singular or indefinite. If they already meet the floor, they come back untouched.
+// lopsided, singular or indefinite, but both triangles must be filled in. If they already meet the
+// floor, they come back untouched.
 pub fn repair(rows: [List<F64>], floor: F64) -> Matrix fails Problem {
   claim if Symmetric(rows) returns given and is_floor(floor) and given.meets_floor(floor) {
     succeeds and identical(result.symmetric, given)
@@ -46,10 +47,49 @@ fn symmetrized(rows: [List<F64>]) -> Symmetric fails Problem {
       }
   }
 
-  Symmetric(rows) catch :not_symmetric(_) { average_of_sides(rows) }
+  claim if succeeds { not has_one_triangle(rows) }
+
+  Symmetric(rows) catch :not_symmetric(_) {
+    check_both_triangles(rows)
+    average_of_sides(rows)
+  }
+}
+
+// Averaging a triangle with one that was left blank would halve every entry.
+fn check_both_triangles(rows: [List<F64>]) fails Problem {
+  require rows.all(entries => entries.size == rows.size)
+
+  claim if succeeds { not has_one_triangle(rows) }
+
+  is_blank_above = find_above_diagonal(rows.size, (i, j) => rows[i][j] != 0.0) is none
+  is_blank_below = find_above_diagonal(rows.size, (i, j) => rows[j][i] != 0.0) is none
+  if not (is_blank_above or is_blank_below) { return }
+  filled =
+    find_above_diagonal(rows.size, (i, j) => not (is_noise(rows, i, j) and is_noise(rows, j, i)))
+  if filled is not none { fail :one_triangle }
+}
+
+// A limit times this still takes in what's exactly at the limit, however its units were rounded.
+const rounding_allowance = 1.0 + 16.0 * F64.epsilon()
+
+const max_noise = 1e-6 * rounding_allowance
+
+fn is_noise(rows: [List<F64>], i: Int, j: Int) -> Bool {
+  rows[i][j] == 0.0
+    or rows[i][j].abs() / rows[i][i].abs().sqrt() / rows[j][j].abs().sqrt() <= max_noise
 }
 
 fn average_of_sides(rows: [List<F64>]) -> Symmetric {
+  require rows.all(entries => entries.size == rows.size)
+
+  claim result.size() == rows.size and every j in 0..rows.size {
+    every i in j..rows.size {
+      if rows[i][j].is_finite() and rows[j][i].is_finite() {
+        result.get(i, j) == mirrored_average(rows, i, j)
+      }
+    }
+  }
+
   lower = Square.lower(rows.size, (row, column) => {
     below = rows[row][column]
     above = rows[column][row]

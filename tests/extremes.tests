@@ -151,6 +151,11 @@ test "the repair of extreme entries is the nearest matrix" (seed: u32, size: Tin
   sizes = picks(edit rng, extreme_variances, 3)
   rows = rows_by(size, (_, _) => picks(edit rng, sizes, 1)[0] * F64(rng.between(-1, 1)))
   floor = picks(edit rng, extreme_variances, 1)[0]
+  if exact.has_one_triangle(rows) {
+    expect spd.repair(rows, floor) fails :one_triangle
+    return
+  }
+
   average = Grid.of(rows).plus(Grid.of(rows_by(size, (i, j) => rows[j][i]))).scaled(0.5)
   repaired = spd.repair(rows, floor).rows() catch _ {
     expect (sizes + [floor]).any(x => not (1e-300 <= x <= 1e300))
