@@ -17,6 +17,7 @@ pub type Problem =
   | bad_decimals
   | one_triangle
   | bad_variance(Int)
+  | bad_correlation(Position)
   | no_such_row(Int)
   | repeated_row(Int)
   | unkeepable_group(Int)
@@ -48,6 +49,7 @@ Problem is Shown {
       :bad_decimals => "a number of decimals must be from 0 to 12"
       :one_triangle => "only one side of the diagonal has entries, so fill in the other triangle"
       :bad_variance(row) => "the diagonal entry of row {row} must be above 0"
+      :bad_correlation(at) => "the correlation at row {at.row}, column {at.column} is outside -2 to 2, and may mark a missing value"
       :no_such_row(row) => "a trusted group names row {row}, which the matrix doesn't have"
       :repeated_row(row) => "row {row} appears twice among the trusted groups"
       :unkeepable_group(i) =>

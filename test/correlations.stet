@@ -48,7 +48,24 @@ fn join(width: Int, own_floor: F64) {
   }
 }
 
+// Searching for an answer with this mark in the table would take minutes.
+fn refuse_mark() {
+  rows = rows_by(size, (i, j) => {
+    if (i - j).abs() == size - 1 { 1e20 } else { F64(0.5).powi((i - j).abs()).round_to(2) }
+  })
+
+  start = Clock.monotonic()
+  _ = spd.repair_correlations(rows, 0.01) catch :bad_correlation(at) {
+    confirm("a mark is refused within a second", Clock.monotonic() - start < 1s)
+    confirm("the mark is named", at.row == 0 and at.column == size - 1)
+    return
+  }
+
+  fail Failed { what: "a mark is refused" }
+}
+
 fn main() {
+  refuse_mark()
   repaired = timed_repair("no groups", rows_by(size, (i, j) => wave(i, j)), [], 10s)
   for (i, j, expected) in [(0, 1, 0.0642808), (0, 199, -0.1378241), (198, 199, 0.0575920)] {
     confirm("entry {i}, {j} is right", repaired.get(i, j).is_near(expected, 1e-6))

@@ -3,7 +3,7 @@
 import random
 import spd { Position, Problem, repair, repair_correlations }
 import ./exact
-import ./samples { Rows, SmallSize, extreme_variances, rows_by }
+import ./samples { Rows, SmallSize, extreme_variances, gap, rows_by }
 
 const upper: Rows = [[1.0, 0.9, 0.8], [0.0, 1.0, 0.7], [0.0, 0.0, 1.0]]
 
@@ -86,4 +86,48 @@ test "just the tables with one triangle are refused for it, whatever their diago
   is_halved = exact.has_one_triangle(rows)
   expect (problem_of(() => repair(rows, 0.1)) is some(:one_triangle)) == is_halved
   expect (problem_of(() => repair_correlations(rows, 0.1)) is some(:one_triangle)) == is_halved
+}
+
+fn marked(mark: F64) -> Rows {
+  [[1.0, 0.982, 0.8, mark], [0.982, 1.0, 0.9, -0.1], [0.8, 0.9, 1.0, 0.9], [mark, -0.1, 0.9, 1.0]]
+}
+
+test "a mark for a missing value is refused, with decimals or without, trusted or not" {
+  rows = marked(each(1e20, 999.0, -9.0, 2.001))
+  groups = each<List<List<Int>>>([[0, 1]], [], [[3, 0]])
+  expect repair_correlations(rows, 0.01, groups, each<Int?>(none, 2)) fails :bad_correlation(
+    Position { row: 0, column: 3 }
+  )
+  expect "{Problem.bad_correlation(Position { row: 3, column: 7 })}".contains(
+    "row 3, column 7 is outside -2 to 2"
+  )
+}
+
+test "the first such entry is named, row by row" {
+  var rows = marked(5.0)
+  rows[2][1] = 999.0
+  expect repair_correlations(rows, 0.01) fails :bad_correlation(Position { row: 0, column: 3 })
+  rows[2][0] = -999.0
+  expect repair_correlations(rows, 0.01) fails :bad_correlation(Position { row: 0, column: 2 })
+}
+
+test "a correlation of 2 is still repaired, and it's the average that's judged" {
+  expect repair_correlations(marked(2.0), 0.01, [[0, 1]]).get(0, 3).is_near(0.8785, 0.001)
+  expect repair_correlations([[4.0, 12.5], [11.5, 9.0]], 0.1).get(0, 1).is_near(5.4, 1e-5)
+  expect repair_correlations([[1.0, 999.0], [-998.0, 1.0]], 0.1).get(0, 1) == 0.5
+}
+
+test "the other repair still takes entries of any size" {
+  repaired = repair([[1.0, 999.0], [999.0, 1.0]], 1.0)
+  expect gap(repaired.rows(), [[500.5, 499.5], [499.5, 500.5]]) < 1e-9
+}
+
+test "a mark is reported after a bad variance, and before the groups" {
+  rows: Rows = [[1.0, 999.0, 0.0], [999.0, 1.0, 0.0], [0.0, 0.0, 0.0]]
+  expect repair_correlations(rows, 0.1) fails :bad_variance(2)
+
+  groups = each<List<List<Int>>>([[0, 5]], [[0, 0]], [[0, 1]])
+  expect repair_correlations([[1.0, 999.0], [999.0, 1.0]], 0.1, groups) fails :bad_correlation(
+    Position { row: 0, column: 1 }
+  )
 }
