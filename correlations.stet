@@ -28,6 +28,7 @@ pub fn repair_correlations(
 
   claim if succeeds { result.symmetric.meets_correlation_floor(floor) }
   claim if succeeds { not has_one_triangle(rows) }
+  claim if succeeds { are_correlations(rows) }
   claim if is_well_formed(rows)
       and 0.0 < floor <= 1.0
       and are_decimals(decimals)
@@ -272,6 +273,15 @@ spec fn are_together(trusted: [List<Int>], i: Int, j: Int) -> Bool {
 
 spec fn are_decimals(decimals: Int?) -> Bool {
   if decimals is some(count) { 0 <= count <= 12 } else { true }
+}
+
+// Whether every correlation is from -2 to 2, within rounding, once mirrored entries are averaged.
+spec fn are_correlations(rows: [List<F64>]) -> Bool {
+  every i in 0..rows.size {
+    every j in i + 1..rows.size {
+      (mirrored_average(rows, j, i) / rows[i][i].sqrt() / rows[j][j].sqrt()).abs() <= 2.000000000000007
+    }
+  }
 }
 
 spec fn follows(answer: Symmetric, unrounded: Symmetric, decimals: Int?) -> Bool {

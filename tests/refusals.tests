@@ -3,7 +3,7 @@
 import random
 import spd { Position, Problem, repair, repair_correlations }
 import ./exact
-import ./samples { Rows, SmallSize, extreme_variances, gap, rows_by }
+import ./samples { Rows, SmallSize, extreme_variances, gap, in_mixed_units, rows_by }
 
 const upper: Rows = [[1.0, 0.9, 0.8], [0.0, 1.0, 0.7], [0.0, 0.0, 1.0]]
 
@@ -130,4 +130,31 @@ test "a mark is reported after a bad variance, and before the groups" {
   expect repair_correlations([[1.0, 999.0], [999.0, 1.0]], 0.1, groups) fails :bad_correlation(
     Position { row: 0, column: 1 }
   )
+}
+
+test "a correlation of 2 is repaired in any units, and one that's beyond rounding is named" (
+  seed: u32,
+  size: SmallSize,
+) {
+  var rng = random.new(seed)
+  (row, column) = (rng.below(size), size)
+  draws = rows_by(size + 1, (_, _) => [2.0, -2.0, 0.3, 0.0][rng.below(4)])
+  var correlations =
+    rows_by(size + 1, (i, j) => if i == j { 1.0 } else { draws[max(i, j)][min(i, j)] })
+  digits = each(0.0, 3.0, 100.0)
+  _ = repair_correlations(in_mixed_units(edit rng, correlations, digits), 0.01)
+
+  excess = F64(10).pow(each(-13.0, 30.0) * rng.float())
+  correlations[row][column] = (2.0 + excess) * if rng.chance(0.5) { 1.0 } else { -1.0 }
+  correlations[column][row] = correlations[row][column]
+  rows = in_mixed_units(edit rng, correlations, digits)
+  expect repair_correlations(rows, 0.01) fails :bad_correlation(Position { row, column })
+}
+
+test "among the smallest and largest floats, just those outside -2 to 2 are refused" {
+  (a, b) = (each(extreme_variances), each(extreme_variances))
+  entry = each(1.4, 1.9999, 2.0001, 3.0) * a.sqrt() * b.sqrt()
+  if not entry.is_finite() { return }
+  problem = problem_of(() => repair_correlations([[a, entry], [entry, b]], 0.1))
+  expect (problem is some(:bad_correlation(_))) == exact.is_over(entry, 2, 1, a, b)
 }
