@@ -17,6 +17,7 @@ None.
 11. When I don't, every answer is as it was before decimals could be asked for, unless the table is now refused.
 12. When I ask for decimals, every correlation is within 0.1 of the unrounded answer's, or the call fails and says why.
 13. Neither repair answers for a table with only one triangle filled in.
+14. The repair of correlations never answers for a correlation that's outside -2 to 2 beyond rounding.
 
 ## Other rules
 The owner has decided these eight:
@@ -37,9 +38,9 @@ The rest:
 - An entry that's over the limit for noise by only a rounding error may count as noise. Beside a diagonal entry of 0, only 0 is noise.
 - When `repair` raises eigenvalues, it also raises the diagonal by up to three times the positivity check's margin. So the result is truly above the floor, and repairing it again changes nothing. Below about 1e-308 floats have no room for that, and it may only touch the floor.
 - With no decimals given, `repair_correlations` returns the table with the least sum of squared changes to the correlations, to within 1e-6 in each. That's 0.001 if a trusted group's own smallest eigenvalue is within 0.01 of the floor.
-- It reports the first of these that's wrong: the floor, a number of decimals outside 0 to 12, the rows' shape and finiteness, one triangle, a variance that isn't above 0, a row number that's out of range or repeated, a group that can't be kept, and decimals that are too far. Bad decimals and row numbers are refused even if the table needs no repair. An empty group has no effect, but has a place in the list.
+- It reports the first of these that's wrong: the floor, a number of decimals outside 0 to 12, the rows' shape and finiteness, one triangle, a variance that isn't above 0, a correlation outside -2 to 2, a row number that's out of range or repeated, a group that can't be kept, and decimals that are too far. Bad decimals and row numbers are refused even if the table needs no repair. An empty group has no effect, but has a place in the list.
 - A group can't be kept if its own correlations break the floor or fail the positivity check. Both are judged with the rounding margin of the whole table.
-- Apart from the decision above on groups that touch a tiny floor, it otherwise answers, for correlations from -2 to 2 and variances from 1e-100 to 1e100. Beyond those it may fail openly.
+- Apart from the decision above on groups that touch a tiny floor, it otherwise answers, for variances from 1e-100 to 1e100. Beyond those it may fail openly.
 - What it changes is then shrunk by a share of about 1e-10, so that rounding can't take it back under the floor. The share can grow to 5e-5 if a group touches a tiny floor.
 - With decimals, each entry that isn't kept is the unrounded answer's, taken to the nearest number that has that many in its own units. It's the float that typing that number gives, and never -0.
 - Rules 7 to 9 outrank that. Kept entries and untouched tables keep all their digits. If the nearest numbers would break the floor, it searches for others that meet it and are within 0.1.

@@ -5,7 +5,8 @@ part of spd
 // lists some rows, and the entries that join two rows of one group are kept too. If the rows
 // already meet the floor, they come back untouched. Otherwise, if `decimals` is given, the entries
 // that aren't kept are rounded to that many, in a way that still meets the floor. It fails if it
-// finds none that keep every correlation within 0.1 of the unrounded answer's.
+// finds none that keep every correlation within 0.1 of the unrounded answer's. It refuses a table
+// with only one triangle filled in, or with a correlation outside -2 to 2.
 pub fn repair_correlations(
   rows: [List<F64>],
   floor: F64,
@@ -33,6 +34,7 @@ pub fn repair_correlations(
       and 0.0 < floor <= 1.0
       and are_decimals(decimals)
       and (every i in 0..rows.size { rows[i][i] > 0.0 })
+      and are_correlations(rows)
       and are_groups(trusted, rows.size)
       and Symmetric(rows).meets_correlation_floor(floor) {
     succeeds and has_entries(result.symmetric, rows)
@@ -72,6 +74,7 @@ pub fn repair_correlations(
     if not (rows[row][row] > 0.0) { fail :bad_variance(row) }
   }
 
+  check_correlations(rows)
   labels = labels_of(trusted, given.size())
   if given.meets_correlation_floor(floor) and (decimals is none or is_symmetric(rows)) {
     return Matrix.of(given)
@@ -79,6 +82,22 @@ pub fn repair_correlations(
 
   check_groups(given, labels, trusted.size, floor)
   Matrix.of(mended(given, labels, floor, decimals))
+}
+
+const max_correlation = 2.0 * rounding_allowance
+
+// Anything larger is likelier to mark a missing value than to be a measurement. It would drag the
+// other correlations with it, and a huge one would swamp the search.
+fn check_correlations(rows: [List<F64>]) fails Problem {
+  require rows.all(entries => entries.size == rows.size)
+
+  claim succeeds == are_correlations(rows)
+
+  outside = find_above_diagonal(rows.size, (i, j) => {
+    not ((average_at(rows, j, i) / rows[i][i].sqrt() / rows[j][j].sqrt()).abs() <= max_correlation)
+  })
+
+  if outside is some(at) { fail :bad_correlation(at) }
 }
 
 // Takes a table that needs repair, and whose groups have passed their check.
@@ -110,11 +129,6 @@ fn mended(given: Symmetric, labels: [Int], floor: F64, decimals: Places?) -> Sym
   if decimals is some(places) { return unrounded.table.in_decimals(labels, floor, places) }
   if unrounded.problem is some(problem) { fail problem }
   unrounded.table
-}
-
-// Takes an amount in the units of the entry at (row, column).
-fn Symmetric.as_correlation(self, amount: F64, row: Int, column: Int) -> F64 {
-  amount / @get(row, row).sqrt() / @get(column, column).sqrt()
 }
 
 fn is_symmetric(rows: [List<F64>]) -> Bool {
@@ -223,7 +237,6 @@ fn completed(given: Symmetric, labels: [Int], floor: F64) -> Unrounded fails Pro
 
   roots = List.filled_by(given.size(), i => given.get(i, i).sqrt())
   correlations = Square.lower(given.size(), (i, j) => given.get(i, j) / roots[i] / roots[j])
-  if not correlations.is_finite() { fail :out_of_range }
   found = Completion.of(correlations, labels, floor)
   for shrink in shrinks {
     shrunk = found.shrunk(shrink)
@@ -279,7 +292,8 @@ spec fn are_decimals(decimals: Int?) -> Bool {
 spec fn are_correlations(rows: [List<F64>]) -> Bool {
   every i in 0..rows.size {
     every j in i + 1..rows.size {
-      (mirrored_average(rows, j, i) / rows[i][i].sqrt() / rows[j][j].sqrt()).abs() <= 2.000000000000007
+      (mirrored_average(rows, j, i) / rows[i][i].sqrt() / rows[j][j].sqrt()).abs()
+        <= 2.000000000000007
     }
   }
 }

@@ -73,6 +73,11 @@ fn Symmetric.shrunk_to_fit(self, labels: [Int], floor: F64, places: Places) -> S
   fail :out_of_range
 }
 
+// Takes an amount in the units of the entry at (row, column).
+fn Symmetric.as_correlation(self, amount: F64, row: Int, column: Int) -> F64 {
+  amount / @get(row, row).sqrt() / @get(column, column).sqrt()
+}
+
 fn Symmetric.with_decimals(
   self,
   labels: [Int],

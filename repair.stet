@@ -90,13 +90,13 @@ fn average_of_sides(rows: [List<F64>]) -> Symmetric {
     }
   }
 
-  lower = Square.lower(rows.size, (row, column) => {
-    below = rows[row][column]
-    above = rows[column][row]
-    if below == above { below } else { 0.5 * below + 0.5 * above }
-  })
+  Symmetric { lower: Square.lower(rows.size, (row, column) => average_at(rows, row, column)) }
+}
 
-  Symmetric { lower }
+fn average_at(rows: [List<F64>], row: Int, column: Int) -> F64 {
+  below = rows[row][column]
+  above = rows[column][row]
+  if below == above { below } else { 0.5 * below + 0.5 * above }
 }
 
 // Rebuilds the matrix from the floor and what each eigenvalue has above it. Adding the shortfalls

@@ -92,7 +92,9 @@ test "a bad floor, table or variance is refused" {
   expect repair_correlations([], 0.1) fails :empty
   expect repair_correlations([[1.0, 2.0]], 0.1) fails :not_square
   expect repair_correlations([[F64.nan()]], 0.1) fails :not_finite(Position { row: 0, column: 0 })
-  expect repair_correlations([[1e-300, 1e300], [1e300, 1e-300]], 0.1) fails :out_of_range
+  expect repair_correlations([[1e-300, 1e300], [1e300, 1e-300]], 0.1) fails :bad_correlation(
+    Position { row: 0, column: 1 }
+  )
 }
 
 test "each failure has its own sentence, which names what's wrong" {

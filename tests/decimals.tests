@@ -107,18 +107,18 @@ test "groups that leave no room for floats are only blamed if no decimals are gi
     [6.0, 7.348469228342186, 0.0, 0.0, 9.0, 2.0],
     [7.348469228342186, 9.0, -5.0, -7.0, 10.0, -9.0],
     [0.0, -5.0, 7.0, 5.29150262212389, 3.0, -8.0],
-    [0.0, -7.0, 5.29150262212389, 4.0, 3.0, -9.0],
+    [0.0, -7.0, 5.29150262212389, 4.0, 3.0, -6.0],
     [9.0, 10.0, 3.0, 3.0, 7.0, 5.29150262212389],
-    [2.0, -9.0, -8.0, -9.0, 5.29150262212389, 4.0],
+    [2.0, -9.0, -8.0, -6.0, 5.29150262212389, 4.0],
   ]
   groups: List<List<Int>> = [[0, 1], [2, 3], [4, 5]]
   expect repair_correlations(rows, 1e-12, groups) fails :unkeepable_group(2)
 
-  // It's luck that close ones fit with 10 decimals. With any other number, only zeros are found.
-  repaired = repair_correlations(rows, 1e-12, groups, 10)
+  // It's luck that close ones fit with 11 decimals. With any other number, only zeros are found.
+  repaired = repair_correlations(rows, 1e-12, groups, 11)
   for i in 0..6 by 2 { expect repaired.get(i, i + 1) == rows[i][i + 1] }
   decimals = each(0..=12)
-  if decimals != 10 {
+  if decimals != 11 {
     expect repair_correlations(rows, 1e-12, groups, decimals) fails :too_far(_)
   }
 }
