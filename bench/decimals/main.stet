@@ -1,5 +1,5 @@
-// Measures how far decimals take a repair from the unrounded answer, and how long it then takes.
-// It prints the figures that README.md gives, and takes about ten minutes.
+// Measures how far decimals take a repair from the unrounded answer, how often that's too far, and
+// how long it takes. It prints the figures that README.md gives, and takes about ten minutes.
 
 import math
 import random { Rng }
@@ -43,10 +43,10 @@ fn repair_alone(edit rows: Rows, group: [Int], floor: F64, decimals: Int) {
 
 // Each table is judged by its furthest entry, in steps of the last decimal.
 fn measure(kind: Kind, size: Int, decimals: Int) {
-  var rng = random.new(1), furthest = List<F64>(), slowest = 0s
+  var rng = random.new(1), furthest = List<F64>(), too_far = 0, slowest = 0s
   rows_in_groups = List.filled_by(min(size - 1, 3 * kind.count), row => row)
   groups = rows_in_groups.chunks(3).map(group => copy group)
-  while furthest.size < (if size < 100 { 1000 } else { 10 }) {
+  while furthest.size + too_far < (if size < 100 { 1000 } else { 10 }) {
     floor = floors[rng.below(floors.size)]
     var rows = random_table(edit rng, size, kind, floor)
     for group in groups { repair_alone(edit rows, group, floor, decimals) }
@@ -54,17 +54,27 @@ fn measure(kind: Kind, size: Int, decimals: Int) {
     if unrounded.rows() == rows { continue }
 
     start = Clock.monotonic()
-    repaired = spd.repair_correlations(rows, floor, groups, decimals)
+    answer: spd.Matrix? = spd.repair_correlations(rows, floor, groups, decimals) catch :too_far(_) {
+      none
+    }
+
     slowest = max(slowest, Clock.monotonic() - start)
+    repaired = answer else {
+      too_far += 1
+      continue
+    }
+
     gaps = rows_by(size, (i, j) => (repaired.get(i, j) - unrounded.get(i, j)).abs())
     largest = gaps.flat_map(row => row).max() else panic("there is an entry")
     furthest.push(largest * F64(10).powi(decimals))
   }
 
+  Console.print("  {size} rows, {decimals} decimals: {too_far} too far, slowest {slowest}")
+  if furthest.is_empty() { return }
   furthest.sort_by(steps => steps)
   (median, worst) = (furthest[furthest.size / 2], furthest[furthest.size - 1])
   Console.print(
-    "  {size} rows, {decimals} decimals: median {median.to_fixed(1)}, worst {worst.to_fixed(1)}, slowest {slowest}"
+    "    {furthest.size} answered: median {median.to_fixed(1)}, worst {worst.to_fixed(1)}"
   )
 }
 
