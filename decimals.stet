@@ -40,6 +40,7 @@ fn Symmetric.in_decimals(self, labels: [Int], floor: F64, places: Places) -> Sym
   best
 }
 
+// Returns the first entry whose correlation in `moved` is too far from this table's.
 fn Symmetric.find_too_far(self, moved: Symmetric) -> Position? {
   require moved.size() == @size()
 
@@ -48,6 +49,11 @@ fn Symmetric.find_too_far(self, moved: Symmetric) -> Position? {
   find_above_diagonal(@size(), (i, j) => {
     not (@as_correlation(moved.get(i, j) - @get(i, j), i, j).abs() <= max_move)
   })
+}
+
+// Takes an amount in the units of the entry at (row, column).
+fn Symmetric.as_correlation(self, amount: F64, row: Int, column: Int) -> F64 {
+  amount / @get(row, row).sqrt() / @get(column, column).sqrt()
 }
 
 // These run from about 1e-12 to exactly 1, where only the groups are left, which always fits.
@@ -71,11 +77,6 @@ fn Symmetric.shrunk_to_fit(self, labels: [Int], floor: F64, places: Places) -> S
   }
 
   fail :out_of_range
-}
-
-// Takes an amount in the units of the entry at (row, column).
-fn Symmetric.as_correlation(self, amount: F64, row: Int, column: Int) -> F64 {
-  amount / @get(row, row).sqrt() / @get(column, column).sqrt()
 }
 
 fn Symmetric.with_decimals(

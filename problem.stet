@@ -49,12 +49,16 @@ Problem is Shown {
       :bad_decimals => "a number of decimals must be from 0 to 12"
       :one_triangle => "only one side of the diagonal has entries, so fill in the other triangle"
       :bad_variance(row) => "the diagonal entry of row {row} must be above 0"
-      :bad_correlation(at) => "the correlation at row {at.row}, column {at.column} is outside -2 to 2, and may mark a missing value"
+      :bad_correlation(at) =>
+        "the correlation at row {at.row}, column {at.column} is outside -2 to 2, "
+          + "and may mark a missing value"
       :no_such_row(row) => "a trusted group names row {row}, which the matrix doesn't have"
       :repeated_row(row) => "row {row} appears twice among the trusted groups"
       :unkeepable_group(i) =>
         "group {i} can't be kept, since its own correlations break the floor or are too thin"
-      :too_far(at) => "rounding takes the correlation at row {at.row}, column {at.column} over 0.1 from the unrounded answer's, so ask for more decimals, or leave them out"
+      :too_far(at) =>
+        "rounding takes the correlation at row {at.row}, column {at.column} too far, over 0.1 "
+          + "from the unrounded answer's, so ask for more decimals, or leave them out"
       :out_of_range => "the work needs a matrix that's too large, small or thin for 64-bit floats"
       :no_convergence => "the iteration didn't settle on an answer"
       :determinant_drifted => "rounding took the blend's determinant outside those of its inputs"

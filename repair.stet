@@ -123,7 +123,8 @@ fn raised_to_floor(take lower: Square, floor: F64) -> Square fails Problem {
 
 // The claims are written in these terms, which are never compiled.
 
-// Whether some entry is more than noise, and the other side of the diagonal is all zeros.
+// Whether some entry is more than noise, beyond rounding, and the other side of the diagonal is all
+// zeros.
 spec fn has_one_triangle(rows: [List<F64>]) -> Bool {
   any i in 0..rows.size {
     any j in 0..rows.size {
