@@ -14,7 +14,7 @@ None.
 8. What that repair returns is exactly symmetric, passes the positivity check and meets the floor, which applies to its correlations. It's never more than a millionth of the floor short.
 9. A table whose correlations already meet the floor comes back from that repair untouched.
 10. When I ask for decimals, every entry that isn't kept in a table that needed repair has at most that many.
-11. When I don't, every answer is as it was before decimals could be asked for, unless the table is now refused.
+11. When I don't, every answer is as it was before decimals could be asked for, unless rule 13 or 14 refuses the table.
 12. When I ask for decimals, every correlation is within 0.1 of the unrounded answer's, or the call fails and says why.
 13. Neither repair answers for a table with only one triangle filled in.
 14. The repair of correlations never answers for a correlation that's outside -2 to 2 beyond rounding.
@@ -35,7 +35,6 @@ The rest:
 - Weights must be finite and not negative, and one must be above 0. A matrix with weight 0 has no effect, but must still be the right size. If only one has weight, it's the mean, untouched.
 - A floor must be finite and above 0. For `repair_correlations` it must also be at most 1.
 - Both repairs average mirrored entries that differ, however much they differ, and it's the average that's kept. They refuse entries that aren't finite, and a table with only one triangle.
-- An entry that's over the limit for noise by only a rounding error may count as noise. Beside a diagonal entry of 0, only 0 is noise.
 - When `repair` raises eigenvalues, it also raises the diagonal by up to three times the positivity check's margin. So the result is truly above the floor, and repairing it again changes nothing. Below about 1e-308 floats have no room for that, and it may only touch the floor.
 - With no decimals given, `repair_correlations` returns the table with the least sum of squared changes to the correlations, to within 1e-6 in each. That's 0.001 if a trusted group's own smallest eigenvalue is within 0.01 of the floor.
 - It reports the first of these that's wrong: the floor, a number of decimals outside 0 to 12, the rows' shape and finiteness, one triangle, a variance that isn't above 0, a correlation outside -2 to 2, a row number that's out of range or repeated, a group that can't be kept, and decimals that are too far. Bad decimals and row numbers are refused even if the table needs no repair. An empty group has no effect, but has a place in the list.
@@ -44,6 +43,6 @@ The rest:
 - What it changes is then shrunk by a share of about 1e-10, so that rounding can't take it back under the floor. The share can grow to 5e-5 if a group touches a tiny floor.
 - With decimals, each entry that isn't kept is the unrounded answer's, taken to the nearest number that has that many in its own units. It's the float that typing that number gives, and never -0.
 - Rules 7 to 9 outrank that. Kept entries and untouched tables keep all their digits. If the nearest numbers would break the floor, it searches for others that meet it and are within 0.1.
-- The entry that's named as too far is the first, row by row, whose own nearest number is too far. If there's none, it's the first that's too far in the closest table that was found. A move that's within a rounding error of 0.1 may go either way.
+- The entry that's named as too far is the first, row by row, whose own nearest number is too far. If there's none, it's the first that's too far in the closest table that was found. A move that's within a rounding error of 0.1, on either side, may be answered or refused.
 - Where floats leave no unrounded answer, as with groups that touch a tiny floor, decimals are held to within 0.1 of the nearest table all the same.
 - A matrix has at least one row, and no largest size.

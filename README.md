@@ -70,7 +70,18 @@ fn main() {
 - **The floor** is the least eigenvalue of the correlations, so the rows' units make no difference. It's above 0 and at most 1. A table that already meets it comes back untouched, unless it's too thin to pass the positivity check.
 - **Accuracy.** With no decimals given, each correlation is within 1e-6 of the table that has the least sum of squared changes to them. That's 0.001 if a group's own smallest eigenvalue is within 0.01 of the floor, as when you trust a table that was repaired before.
 - **Time.** 200 rows take about 0.3 s on one core, or 0.4 to 1.7 s with groups (test/correlations.stet, built with `stet build`). The slowest of 1,000 awkward tables of that size took 8 s, with a floor about a millionth under 1. 30 rows take a few milliseconds, and 500 took up to 22 s.
-- **Failures.** It names a row whose variance isn't above 0, a row number that's out of range or repeated, and a group whose own correlations break the floor or are too thin to pass the positivity check at the full size. Otherwise it answers for correlations from -2 to 2 and variances from 1e-100 to 1e100, with one exception. If no decimals are given and several groups are within a rounding error of a floor of about 1e-10 or less, it may find no floats that fit between them, and then names the thinnest. Halving the floor makes room.
+- **Failures.** Besides the three limits below, it names a row whose variance isn't above 0, a row number that's out of range or repeated, and a group whose own correlations break the floor or are too thin to pass the positivity check at the full size. Otherwise it answers for variances from 1e-100 to 1e100, with one exception. If no decimals are given and several groups are within a rounding error of a floor of about 1e-10 or less, it may find no floats that fit between them, and then names the thinnest. Halving the floor makes room.
+
+## Three limits
+A repair fails where its answer would quietly wreck your correlations.
+
+| Failure | When | What to do |
+|-|-|-|
+| `:one_triangle`, from both repairs | One side of the diagonal is all 0, and an entry on the other is more than noise. Noise is a size of up to 1e-6 × √\|a × b\|, where a and b are the entry's two diagonal entries | Fill in the other triangle. Other lopsided tables are averaged |
+| `:bad_correlation`, from `repair_correlations` | A correlation is outside -2 to 2 once mirrored entries are averaged, even if it's trusted. It names the first, row by row. `repair` takes entries of any size | Replace the entry, which may be a mark for a missing value, such as 999 |
+| `:too_far`, with decimals | No table was found whose correlations are all within 0.1 of the unrounded answer's. It names an entry that's too far | Ask for more decimals, or leave them out |
+
+Exactly 2 or -2 is repaired in any units. What's over a limit by only a rounding error may go either way.
 
 ## Decimals
 Give `repair_correlations` a number of decimals from 0 to 12, and the table that you publish is the one that your program goes on with.
@@ -89,24 +100,25 @@ fn main() {
 }
 ```
 
-- **What's rounded.** Each entry that isn't kept is the float that typing a number with that many decimals gives, in the entry's own units, and is never -0. The diagonal and trusted entries keep all their digits, and so does a table that needs no repair. One whose mirrored entries differ always needs repair.
-- **The floor still holds.** You get the nearest decimals to the unrounded answer if they meet it. They often don't, and then it searches for others that are close, which needn't be the closest. It doesn't fail for lack of any, since zeros always fit.
+- **What's rounded.** Each entry that isn't kept is the float that typing a number with that many decimals gives, in the entry's own units, and is never -0. The diagonal and trusted entries keep all their digits, and so does a table that needs no repair. One whose mirrored entries differ always needs repair, however slightly they differ.
+- **The floor still holds.** You get the nearest decimals to the unrounded answer if they meet it. They often don't, and then it searches for others that are close, which needn't be the closest.
+- **It stays close, or fails.** Every correlation is within 0.1 of the unrounded answer's, which for a lopsided table is its average if that meets the floor. The search can miss a close table, so a failure doesn't mean that there's none. 1 decimal is often too few.
 - **Time.** The search adds about 1 to 3 s at 200 rows, where the slowest call that was measured took 9 s in all. 30 rows take under 0.05 s, and 500 took up to 50 s.
 
-This is how far each table's furthest entry was from the unrounded answer, as the median and the worst case. The tables had variances of 1, and there were 1,000 for each figure, or 10 at 200 rows (bench/decimals/main.stet). A group had three rows.
+This is how far each answer's furthest entry was from the unrounded answer, as the median and the worst case, and how many of the calls failed as too far, if any did. The tables had variances of 1, and there were 1,000 for each figure, or 10 at 200 rows (bench/decimals/main.stet). A group had three rows.
 
 | Trusted groups | Decimals | 4 rows | 10 rows | 30 rows | 200 rows |
 |-|-:|-:|-:|-:|-:|
 | None | 2 | 0.006, 0.013 | 0.009, 0.017 | 0.015, 0.034 | 0.041, 0.062 |
 | | 3 | 0.0006, 0.0012 | 0.0009, 0.0017 | 0.0015, 0.0031 | 0.0037, 0.0062 |
-| Throughout, each 0.05 above the floor | 2 | 0.005, 0.013 | 0.012, 0.029 | 0.023, 0.047 | 0.14, 0.20 |
+| Throughout, each 0.05 above the floor | 2 | 0.005, 0.013 | 0.012, 0.029 | 0.023, 0.047 | All failed |
 | | 3 | 0.0005, 0.0012 | 0.0012, 0.0038 | 0.0021, 0.0034 | 0.0054, 0.0066 |
-| Throughout, each repaired before with the same floor and decimals | 2 | 0.006, 0.048 | 0.056, 0.31 | 0.39, 0.81 | 0.97, 0.99 |
-| | 3 | 0.0005, 0.0061 | 0.021, 0.17 | 0.14, 0.64 | 0.80, 1.0 |
-| One that touches the floor, as after a repair with no decimals | 2 | 0.85, 1.0 | 0.91, 1.0 | 0.94, 1.0 | 0.95, 0.99 |
-| | 3 | 0.11, 0.92 | 0.25, 1.0 | 0.39, 1.0 | 0.42, 0.99 |
+| Throughout, each repaired before with the same floor and decimals | 2 | 0.006, 0.048 | 0.043, 0.099; 22% failed | All failed | All failed |
+| | 3 | 0.0005, 0.0061 | 0.021, 0.096; 1% failed | 0.079, 0.1; 74% failed | All failed |
+| One that touches the floor, as after a repair with no decimals | 2 | 0.099, 0.099; 99.8% failed | All failed | All failed | All failed |
+| | 3 | 0.060, 0.1; 56% failed | 0.092, 0.1; 99% failed | All failed | All failed |
 
-**So leave your trusted groups some room above the floor.** Few decimals fit beside a group that has none, and its entries with other rows can end up as far off as 0. If you'll trust a table later, repair it to a higher floor than you'll use then. Entries also end up near 0 if their variances are too small for the decimals, and their neighbors move to make up for it.
+**So leave your trusted groups some room above the floor.** Few decimals fit beside a group that has none, and the call then usually fails. If you'll trust a table later, repair it to a higher floor than you'll use then. Large groups can need more decimals than these did, even with room, and so do small variances: between two of 1e-4, a step of 0.001 is a correlation of 10.
 
 ## Methods
 Leave `method` out for the accurate one. Distances by different methods can't be compared.
@@ -132,25 +144,26 @@ Proved at every size, unless a call panics or never ends:
 - `Symmetric(rows)` accepts just the rows that are square, finite, symmetric and not empty, and `Matrix(rows)` just those of them that pass the positivity check. Both hold the entries that you gave, except that a 0 and a -0 that mirror each other become the same.
 - Every `Matrix` has passed the positivity check, and `Matrix.of` accepts all that pass.
 - The positivity check's margin for n rows is at least n(n + 1) × 2.2e-16, twice the textbook bound on a factorization's rounding. That the check applies it rightly is only tested.
-- If your arguments are valid, and your rows are symmetric and pass a repair's own test of the floor, that repair succeeds and returns your entries untouched.
+- If your arguments are valid, and your rows are symmetric and pass a repair's own test of the floor, that repair succeeds and returns your entries untouched. For `repair_correlations`, valid includes correlations from -2 to 2.
+- Neither repair answers for a table with only one triangle filled in, and `repair_correlations` never answers for a correlation outside -2 to 2. Both limits are worked out in floats, and forgive 4e-15 of themselves.
 - `repair_correlations` returns your variances and your trusted entries exactly, or their average where mirrored entries differ. It never accepts a floor or a number of decimals outside its range, or a row number that's out of range or repeated.
-- If you ask for decimals and the table needs repair, every entry that isn't kept has been through the package's rounding to that many. The proof doesn't say which number was rounded, so zeros would meet it.
+- If you ask for decimals and the table needs repair, every entry that isn't kept has been through the package's rounding to that many. The proof doesn't say that it's the nearest such number.
 - A matrix's `log_determinant` and its error were computed from its own entries, and the error is at most 0.5. So "within rounding" never excuses more than a factor of e (about 2.7) in a computed determinant.
 - If a blend or a path's point at 0 or 1 succeeds, it's exactly that end. It fails if the path as a whole is out of range.
 
 Checked on every call, with a proof that no answer skips the check:
 - The computed log determinant of a blend or a mean is between its inputs', within rounding.
 - What either repair returns passes its own test of the floor, with decimals or without.
+- If a call answers both with decimals and without, no correlation differs between the two by more than 0.1, as floats work it out.
 
 Only tested:
 - That each repair's own test of the floor is right: it passes the valid matrices that meet the floor, and none that are more than a millionth of it short.
 - That what passes the positivity check is truly positive definite, that comparisons and `repair`'s floor are right, and that log determinants are within their stated errors. Random matrices up to 20 by 20 (6 by 6 for comparisons) are held to exact whole-number arithmetic. Matrices whose exact answers are known cover every size up to 40, and a few up to 257 (100 for repair).
 - That `repair_correlations` answers when it should, names the right row or group when it doesn't, and truly meets its floor. Random tables up to 20 by 20 are held to exact arithmetic.
 - That its answer is the nearest, against tables whose answers were chosen first, a slow model of adding one row, and one reference of 200 rows. The search stops when a bound on its error is under half the promise. With a group near the floor, it also stops once the answer has long stayed put, which is no guarantee.
-- That with decimals it answers whenever it would without, gives the floats that you'd type and never -0, and takes the nearest decimals if they meet the floor.
+- That with decimals it gives the floats that you'd type and never -0, takes the nearest decimals if they meet the floor and are close, and only adds the failure of being too far. That the search finds a close table is tested on some kinds, and isn't promised.
+- That no other table is refused for one triangle or for a correlation's size, against exact arithmetic with diagonals from anywhere among the floats, and that the failures come in order and name the right entry.
 - That the margin and the stated errors are no larger than this page says, at the sizes that the positivity check is tested at.
 - That the answers are accurate, against 60-digit references and the equations that define them, with eigenvalues that span 12 powers of ten and rows in very different units.
 - That answers are right for entries from anywhere among the floats, up to 4 by 4, against a model with 4,608-bit numbers. These tests allow for thinness and for the magnification above, so they say little where either leaves no right digits.
 - That the iterations converge, even with many equal eigenvalues in mixed units, that reasonable inputs aren't refused, and that extreme ones don't panic.
-
-**Nothing ensures that a repair with decimals stays close.** Some kinds of table are tested for that. But with trusted groups and 2 decimals, a correlation can end up 0.9 off without warning, even if each group is 0.05 above the floor (see REVIEWS.md). Compare the answer with the unrounded one before you publish it.

@@ -1,4 +1,5 @@
 # Reviews
+Each review is of the commit that it names. The bugs in these two have since been fixed, and their questions decided (see NOTES.md).
 
 ## 2027-01-09, at 834ed2e
 One bug was found. Rows count from 0.
