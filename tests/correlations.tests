@@ -104,3 +104,34 @@ test "each failure has its own sentence, which names what's wrong" {
   expect "{Problem.repeated_row(7)}".contains("row 7 appears twice")
   expect "{Problem.unkeepable_group(7)}".contains("group 7 can't be kept")
 }
+
+const two_pairs: Rows = [
+  [1.0, 0.95, 0.0, 0.0],
+  [0.95, 1.0, 0.0, 0.0],
+  [0.0, 0.0, 1.0, 0.99],
+  [0.0, 0.0, 0.99, 1.0],
+]
+
+test "the first group that breaks the floor is named, even if a later one is thinner" {
+  expect repair_correlations(two_pairs, 0.1, [[0, 1], [2, 3]]) fails :unkeepable_group(0)
+  expect repair_correlations(two_pairs, 0.03, [[0, 1], [2, 3]]) fails :unkeepable_group(1)
+}
+
+test "the first bad row number is named, before any group that breaks the floor" {
+  expect repair_correlations(two_pairs, 0.1, [[0, 1], [7]]) fails :no_such_row(7)
+  expect repair_correlations(two_pairs, 0.1, [[2, 2], [7]]) fails :repeated_row(2)
+  expect repair_correlations(two_pairs, 0.1, [[7], [2, 2]]) fails :no_such_row(7)
+}
+
+test "the first bad variance is named, before any row number" {
+  expect repair_correlations(diagonal([1.0, -1.0, 0.0]), 0.1, [[7]]) fails :bad_variance(1)
+}
+
+test "a table that meets the floor but is too thin for the positivity check keeps its diagonal" {
+  thin = 1.0 - F64(1).ldexp(-50)
+  rows: Rows = [[1.0, thin], [thin, 1.0]]
+  repaired = repair_correlations(rows, 1e-16)
+  expect repaired.get(0, 0) == 1.0 and repaired.get(1, 1) == 1.0
+  expect 0.0 < thin - repaired.get(0, 1) < 1e-6
+  expect repair_correlations(rows, 1e-16, [[0, 1]]) fails :unkeepable_group(0)
+}

@@ -216,3 +216,33 @@ test "being too far has a sentence of its own" {
   sentence = "{Problem.too_far(Position { row: 3, column: 7 })}"
   expect sentence.contains("row 3, column 7") and sentence.contains("more decimals")
 }
+
+test "an entry whose own nearest number is too far is named before one that the search moved" {
+  rows: Rows = [
+    [1.0, 1.2, 0.0, 0.0],
+    [1.2, 1.0, 0.0, 0.0],
+    [0.0, 0.0, 1e-4, 4.5e-5],
+    [0.0, 0.0, 4.5e-5, 1e-4],
+  ]
+  expect repair_correlations(rows, 0.05, [], 0) fails :too_far(Position { row: 2, column: 3 })
+  expect repair_correlations(rows, 0.05, [[2, 3]], 0) fails :too_far(Position { row: 0, column: 1 })
+
+  repaired = repair_correlations(rows, 0.05, [[2, 3]], 2)
+  expect repaired.get(0, 1) == 0.95 and repaired.get(2, 3) == 4.5e-5
+}
+
+test "a floor of 1 leaves only zeros, and a single row as it is" {
+  expect repair_correlations([[7.123]], 1.0, [], 0).rows() == [[7.123]]
+
+  rows: Rows = [[4.0, -3.0], [-3.0, 9.0]]
+  repaired = repair_correlations(rows, 1.0, [], 2)
+  expect repaired.rows() == diagonal([4.0, 9.0])
+  expect repaired.get(0, 1).bits() == 0 and repaired.get(1, 0).bits() == 0
+  expect repair_correlations(rows, 1.0, [[0, 1]], 2) fails :unkeepable_group(0)
+}
+
+test "a 0 that mirrors a -0 doesn't make a table lopsided" {
+  rows: Rows = [[1.0, 0.123, 0.0], [0.123, 1.0, 0.0], [-0.0, 0.0, 1.0]]
+  expect rows[2][0].bits() != rows[0][2].bits()
+  expect repair_correlations(rows, 0.1, decimals: 1).get(0, 1) == 0.123
+}

@@ -34,6 +34,16 @@ test "a path can cross the whole range of floats" {
   expect (point.get(0, 0) / 1e150).is_near(1.0, 1e-12)
 }
 
+test "ends that are too far apart for a method have no blend by it, even at 0" {
+  a = Matrix(diagonal([1e300, 1e-300]))
+  b = Matrix(diagonal([1e-300, 1e300]))
+  method = each<Method>(:affine_invariant, :log_euclidean)
+  expect blend(a, b, each(0.0, 0.5, 1.0), method) fails :out_of_range
+
+  expect blend(a, b, 0.0, :log_cholesky) == a
+  expect scaled_gap(blend(a, b, 0.5, :log_cholesky).rows(), diagonal([1.0, 1.0])) < 1e-12
+}
+
 test "a path is covered at a steady speed" (seed: u32, size: SmallSize, method: Method) {
   var rng = random.new(seed)
   a = Matrix(positive(edit rng, size, 3.0))

@@ -43,6 +43,16 @@ test "a singular matrix becomes valid, even if the floor is too small to show" {
   expect gap(repair(rows, 1e-300).rows(), rows) < 1e-13
 }
 
+test "a matrix that meets the floor but is too thin for the positivity check is raised a little" {
+  thin = 1.0 - F64(1).ldexp(-50)
+  rows: Rows = [[1.0, thin], [thin, 1.0]]
+  expect exact.exceeds(rows, diagonal([1e-16, 1e-16]))
+  expect Matrix(rows) fails :not_positive
+
+  repaired = repair(rows, 1e-16)
+  for i in 0..2 { expect 0.0 < repaired.get(i, i) - 1.0 < 1e-13 }
+}
+
 test "a singular matrix keeps a small variance beside huge ones" {
   // The second variable is three times the first.
   rows: Rows = [[1e40, 3e40, 0.5e20], [3e40, 9e40, 1.5e20], [0.5e20, 1.5e20, 1.0]]
