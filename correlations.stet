@@ -84,22 +84,6 @@ pub fn repair_correlations(
   Matrix.of(mended(given, labels, floor, decimals))
 }
 
-const max_correlation = 2.0 * rounding_allowance
-
-// Anything larger is likelier to mark a missing value than to be a measurement. It would drag the
-// other correlations with it, and a huge one would swamp the search.
-fn check_correlations(rows: [List<F64>]) fails Problem {
-  require rows.all(entries => entries.size == rows.size)
-
-  claim succeeds == are_correlations(rows)
-
-  outside = find_above_diagonal(rows.size, (i, j) => {
-    not ((average_at(rows, j, i) / rows[i][i].sqrt() / rows[j][j].sqrt()).abs() <= max_correlation)
-  })
-
-  if outside is some(at) { fail :bad_correlation(at) }
-}
-
 // Takes a table that needs repair, and whose groups have passed their check.
 fn mended(given: Symmetric, labels: [Int], floor: F64, decimals: Places?) -> Symmetric
     fails Problem {
@@ -288,16 +272,6 @@ spec fn are_decimals(decimals: Int?) -> Bool {
   if decimals is some(count) { 0 <= count <= 12 } else { true }
 }
 
-// Whether every correlation is from -2 to 2, within rounding, once mirrored entries are averaged.
-spec fn are_correlations(rows: [List<F64>]) -> Bool {
-  every i in 0..rows.size {
-    every j in i + 1..rows.size {
-      (mirrored_average(rows, j, i) / rows[i][i].sqrt() / rows[j][j].sqrt()).abs()
-        <= 2.000000000000007
-    }
-  }
-}
-
 spec fn follows(answer: Symmetric, unrounded: Symmetric, decimals: Int?) -> Bool {
   identical(answer, unrounded) or (decimals is not none and is_close(answer, unrounded))
 }
@@ -308,8 +282,4 @@ spec fn keeps_groups(repaired: Symmetric, given: Symmetric, labels: [Int]) -> Bo
       if labels[i] == labels[j] { identical(repaired.get(i, j), given.get(i, j)) }
     }
   }
-}
-
-spec fn mirrored_average(rows: [List<F64>], i: Int, j: Int) -> F64 {
-  if rows[i][j] == rows[j][i] { rows[i][j] } else { 0.5 * rows[i][j] + 0.5 * rows[j][i] }
 }

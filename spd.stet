@@ -3,7 +3,8 @@
 
 pub module
 
-part symmetric, matrix, powers, distance, paths, means, order, repair, correlations, decimals
+part symmetric, matrix, powers, distance, paths, means, order
+part reading, repair, correlations, decimals
 
 import ./numerics/average
 import ./numerics/cholesky

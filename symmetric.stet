@@ -66,31 +66,6 @@ fn check_square_and_finite(rows: [List<F64>]) {
   }
 }
 
-// Returns the first place above the diagonal, row by row, for which `is_wanted(row, column)` holds.
-fn find_above_diagonal(size: Size, is_wanted: fn(Int, Int) -> Bool) -> Position? {
-  claim if result is some(at) {
-    0 <= at.row < at.column < size and is_wanted(at.row, at.column)
-  }
-
-  claim if result is none {
-    every i in 0..size {
-      every j in i + 1..size { not is_wanted(i, j) }
-    }
-  }
-
-  for row in 0..size {
-    invariant every i in 0..row {
-      every j in i + 1..size { not is_wanted(i, j) }
-    }
-
-    for column in row + 1..size {
-      if is_wanted(row, column) { return Position { row, column } }
-    }
-  }
-
-  none
-}
-
 // The claims are written in these terms, which are never compiled.
 
 spec fn is_well_formed(rows: [List<F64>]) -> Bool {
