@@ -4,16 +4,13 @@ part of spd
 // lopsided, singular or indefinite, but both triangles must be filled in. If they already meet the
 // floor, they come back untouched.
 pub fn repair(rows: [List<F64>], floor: F64) -> Matrix fails Problem {
-  claim if Symmetric(rows) returns given and is_floor(floor) and given.meets_floor(floor) {
-    succeeds and identical(result.symmetric, given)
-  }
-
-  // The same again, from the caller's own rows.
   claim if is_well_formed(rows)
       and 0.0 < floor
       and floor.is_finite()
       and Symmetric(rows).meets_floor(floor) {
-    succeeds and has_entries(result.symmetric, rows)
+    succeeds
+      and has_entries(result.symmetric, rows)
+      and identical(result.symmetric, Symmetric(rows))
   }
 
   claim if succeeds { result.symmetric.meets_floor(floor) }
