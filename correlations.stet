@@ -61,7 +61,7 @@ pub fn repair_correlations(
     } else {
       follows(
         result.symmetric,
-        completed(symmetrized(rows), labels_of(trusted, rows.size), floor).table,
+        completed(symmetrized(rows), Groups(trusted, rows.size), floor).table,
         decimals,
       )
     }
@@ -75,42 +75,42 @@ pub fn repair_correlations(
   }
 
   check_correlations(rows)
-  labels = labels_of(trusted, given.size())
+  groups = Groups(trusted, rows.size)
   if given.meets_correlation_floor(floor) and (decimals is none or is_symmetric(rows)) {
     return Matrix.of(given)
   }
 
-  check_groups(given, labels, trusted.size, floor)
-  Matrix.of(mended(given, labels, floor, decimals))
+  check_groups(given, groups, floor)
+  Matrix.of(mended(given, groups, floor, decimals))
 }
 
 // Takes a table that needs repair, and whose groups have passed their check.
-fn mended(given: Symmetric, labels: [Int], floor: F64, decimals: Places?) -> Symmetric
+fn mended(given: Symmetric, groups: Groups, floor: F64, decimals: Places?) -> Symmetric
     fails Problem {
-  require labels.size == given.size()
+  require groups.size() == given.size()
 
   claim if succeeds {
-    result.meets_correlation_floor(floor) and keeps_groups(result, given, labels)
+    result.meets_correlation_floor(floor) and keeps_groups(result, given, groups)
   }
 
   claim if succeeds {
     if given.meets_correlation_floor(floor) {
       follows(result, given, decimals)
     } else {
-      follows(result, completed(given, labels, floor).table, decimals)
+      follows(result, completed(given, groups, floor).table, decimals)
     }
   }
 
-  claim if succeeds and decimals is some(places) { has_decimals(result, labels, places) }
+  claim if succeeds and decimals is some(places) { has_decimals(result, groups, places) }
 
   // The average of a lopsided table may meet the floor already.
   unrounded = if given.meets_correlation_floor(floor) {
     Unrounded { table: given }
   } else {
-    completed(given, labels, floor)
+    completed(given, groups, floor)
   }
 
-  if decimals is some(places) { return unrounded.table.in_decimals(labels, floor, places) }
+  if decimals is some(places) { return unrounded.table.in_decimals(groups, floor, places) }
   if unrounded.problem is some(problem) { fail problem }
   unrounded.table
 }
@@ -122,84 +122,10 @@ fn is_symmetric(rows: [List<F64>]) -> Bool {
   true
 }
 
-// Returns each row's group, as its place in the list. A row that's in none gets a negative label of
-// its own.
-fn labels_of(trusted: [List<Int>], size: Size) -> List<Int> fails Problem {
-  claim succeeds == are_groups(trusted, size)
-  claim if succeeds {
-    result.size == size and every place in 0..trusted.size {
-      every row in trusted[place] { result[row] == place }
-    }
-  }
-
-  claim if succeeds {
-    every j in 0..size {
-      every i in j + 1..size {
-        if result[i] == result[j] { are_together(trusted, i, j) }
-      }
-    }
-  }
-
-  var labels = List.filled_by(size, row => -1 - row)
-  for place, group in trusted {
-    for at, row in group {
-      invariant every p in 0..place {
-        every r in trusted[p] { labels[r] == p }
-      }
-
-      invariant every k in 0..at {
-        0 <= group[k] < size
-          and labels[group[k]] == place
-          and every l in 0..k { group[l] != group[k] }
-      }
-
-      invariant every r in 0..size {
-        if labels[r] >= 0 {
-          (labels[r] < place and trusted[labels[r]].has(r))
-            or (labels[r] == place and group[..at].has(r))
-        } else {
-          labels[r] == -1 - r
-        }
-      }
-
-      if not (0 <= row < size) { fail :no_such_row(row) }
-      if labels[row] >= 0 { fail :repeated_row(row) }
-      labels[row] = place
-    }
-  }
-
-  labels
-}
-
 // Whether it passes the positivity check, and no eigenvalue of its correlations is below the floor
 // beyond rounding.
 fn Symmetric.meets_correlation_floor(self, floor: F64) -> Bool {
   @is_positive() and cholesky.meets_correlation_floor(@lower, floor)
-}
-
-// The groups can be kept just if they meet the floor with zeros in all the other entries.
-fn check_groups(given: Symmetric, labels: [Int], count: Size, floor: F64) fails Problem {
-  places = List.filled_by(count, place => place)
-  keepable = places.partition_point(last => {
-    so_far =
-      List.filled_by(labels.size, row => if labels[row] <= last { labels[row] } else { -1 - row })
-    given.with_free_entries(so_far, (_, _) => 0.0).meets_correlation_floor(floor)
-  })
-
-  if keepable < count { fail :unkeepable_group(keepable) }
-}
-
-// Replaces the entries that join rows with different labels, and no others.
-fn Symmetric.with_free_entries(self, labels: [Int], entry: fn(Int, Int) -> F64) -> Symmetric {
-  require labels.size == @size()
-
-  claim keeps_groups(result, self, labels)
-
-  lower = Square.lower(@size(), (row, column) => {
-    if labels[row] == labels[column] { @lower.get(row, column) } else { entry(row, column) }
-  })
-
-  Symmetric { lower }
 }
 
 // The nearest matrix only touches the floor, so its free entries are shrunk by a tiny share, to
@@ -211,24 +137,24 @@ const shrinks = List.filled_by(40, k => 1e-10 * F64(1.4).powi(k))
 data Unrounded { table: Symmetric, problem: Problem? = none }
 
 // Returns the nearest matrix that meets the floor, where the groups have passed their check.
-fn completed(given: Symmetric, labels: [Int], floor: F64) -> Unrounded fails Problem {
-  require labels.size == given.size()
+fn completed(given: Symmetric, groups: Groups, floor: F64) -> Unrounded fails Problem {
+  require groups.size() == given.size()
 
   claim if succeeds {
     (result.problem is not none or result.table.meets_correlation_floor(floor))
-      and keeps_groups(result.table, given, labels)
+      and keeps_groups(result.table, given, groups)
   }
 
   roots = List.filled_by(given.size(), i => given.get(i, i).sqrt())
   correlations = Square.lower(given.size(), (i, j) => given.get(i, j) / roots[i] / roots[j])
-  found = Completion.of(correlations, labels, floor)
+  found = Completion.of(correlations, groups, floor)
   for shrink in shrinks {
     shrunk = found.shrunk(shrink)
 
     // If two groups touch a tiny floor, twin rows in one may need exactly equal correlations with
     // the other. So each share gets a second try, with fewer digits.
     for grain in [0.0, F64(1).ldexp(shrink.frexp().1 - 12)] {
-      repaired = given.with_free_entries(labels, (i, j) => {
+      repaired = given.with_free_entries(groups, (i, j) => {
         rounded(shrunk.get(i, j), grain) * roots[i] * roots[j]
       })
 
@@ -237,11 +163,11 @@ fn completed(given: Symmetric, labels: [Int], floor: F64) -> Unrounded fails Pro
   }
 
   nearest = found.shrunk(0.0)
-  table = given.with_free_entries(labels, (i, j) => nearest.get(i, j) * roots[i] * roots[j])
+  table = given.with_free_entries(groups, (i, j) => nearest.get(i, j) * roots[i] * roots[j])
 
   // Only a group that's within a rounding error of failing its check leaves so little room.
-  if found.thinnest >= 0 {
-    return Unrounded { table, problem: :unkeepable_group(found.thinnest) }
+  if found.thinnest_group is some(place) {
+    return Unrounded { table, problem: :unkeepable_group(place) }
   }
 
   Unrounded { table, problem: :out_of_range }
@@ -253,33 +179,10 @@ fn rounded(x: F64, grain: F64) -> F64 {
 
 // The claims are written in these terms, which are never compiled.
 
-// Whether every row number is in range, and none appears twice.
-spec fn are_groups(trusted: [List<Int>], size: Int) -> Bool {
-  every p in 0..trusted.size {
-    every k in 0..trusted[p].size {
-      0 <= trusted[p][k] < size
-        and (every l in 0..k { trusted[p][l] != trusted[p][k] })
-        and every q in 0..p { not trusted[q].has(trusted[p][k]) }
-    }
-  }
-}
-
-spec fn are_together(trusted: [List<Int>], i: Int, j: Int) -> Bool {
-  any p in 0..trusted.size { trusted[p].has(i) and trusted[p].has(j) }
-}
-
 spec fn are_decimals(decimals: Int?) -> Bool {
   if decimals is some(count) { 0 <= count <= 12 } else { true }
 }
 
 spec fn follows(answer: Symmetric, unrounded: Symmetric, decimals: Int?) -> Bool {
   identical(answer, unrounded) or (decimals is not none and is_close(answer, unrounded))
-}
-
-spec fn keeps_groups(repaired: Symmetric, given: Symmetric, labels: [Int]) -> Bool {
-  repaired.size() == given.size() == labels.size and every j in 0..given.size() {
-    every i in j..given.size() {
-      if labels[i] == labels[j] { identical(repaired.get(i, j), given.get(i, j)) }
-    }
-  }
 }

@@ -3,33 +3,33 @@ part of spd
 // How far decimals may take a correlation from the unrounded answer's.
 const max_move = 0.1
 
-// Rounds the entries that join rows with different labels. A repaired table touches the floor, so
-// the nearest decimals often break it. Then it's shrunk until they fit, and moved back as far as
-// the floor allows. It fails if that's not close enough.
-fn Symmetric.in_decimals(self, labels: [Int], floor: F64, places: Places) -> Symmetric
+// Rounds the free entries. A repaired table touches the floor, so the nearest decimals often break
+// it. Then it's shrunk until they fit, and moved back as far as the floor allows. It fails if
+// that's not close enough.
+fn Symmetric.in_decimals(self, groups: Groups, floor: F64, places: Places) -> Symmetric
     fails Problem {
-  require labels.size == @size()
+  require groups.size() == @size()
 
   claim if succeeds {
     result.meets_correlation_floor(floor)
-      and keeps_groups(result, self, labels)
-      and has_decimals(result, labels, places)
+      and keeps_groups(result, self, groups)
+      and has_decimals(result, groups, places)
       and is_close(result, self)
   }
 
-  nearest = @with_decimals(labels, places, (i, j) => @get(i, j))
+  nearest = @with_decimals(groups, places, (i, j) => @get(i, j))
 
   // If even these are too far, no search can help.
   if @find_too_far(nearest) is some(at) { fail :too_far(at) }
   if nearest.meets_correlation_floor(floor) { return nearest }
 
-  var best = @shrunk_to_fit(labels, floor, places)
-  var search = Descent(best.lower, @lower, labels, floor, places)
+  var best = @shrunk_to_fit(groups, floor, places)
+  var search = Descent(best.lower, @lower, groups, floor, places)
   var least = search.squared_distance()
   for number in 0..descent.sweeps {
     search.sweep(number)
     distance = search.squared_distance()
-    moved = @with_decimals(labels, places, (i, j) => search.table.get(i, j))
+    moved = @with_decimals(groups, places, (i, j) => search.table.get(i, j))
     if distance < least and moved.meets_correlation_floor(floor) {
       best = moved
       least = distance
@@ -59,19 +59,19 @@ fn Symmetric.as_correlation(self, amount: F64, row: Int, column: Int) -> F64 {
 // These run from about 1e-12 to exactly 1, where only the groups are left, which always fits.
 const decimal_shrinks = List.filled_by(125, k => F64(0.8).powi(124 - k))
 
-fn Symmetric.shrunk_to_fit(self, labels: [Int], floor: F64, places: Places) -> Symmetric
+fn Symmetric.shrunk_to_fit(self, groups: Groups, floor: F64, places: Places) -> Symmetric
     fails Problem {
-  require labels.size == @size()
+  require groups.size() == @size()
 
-  mixing = Lattice.of(@lower, labels, floor)
+  mixing = Lattice.of(@lower, groups, floor)
   for share in decimal_shrinks {
-    shrunk = @with_decimals(labels, places, (i, j) => @get(i, j) * (1.0 - share))
+    shrunk = @with_decimals(groups, places, (i, j) => @get(i, j) * (1.0 - share))
     if shrunk.meets_correlation_floor(floor) { return shrunk }
 
     // Thin groups seldom fit unless the entries' rounding errors cancel.
     if mixing is some(found) {
       together = found.rounded(1.0 - share, places)
-      canceled = @with_decimals(labels, places, (i, j) => together.get(i, j))
+      canceled = @with_decimals(groups, places, (i, j) => together.get(i, j))
       if canceled.meets_correlation_floor(floor) { return canceled }
     }
   }
@@ -81,15 +81,15 @@ fn Symmetric.shrunk_to_fit(self, labels: [Int], floor: F64, places: Places) -> S
 
 fn Symmetric.with_decimals(
   self,
-  labels: [Int],
+  groups: Groups,
   places: Places,
   entry: fn(Int, Int) -> F64,
 ) -> Symmetric {
-  require labels.size == @size()
+  require groups.size() == @size()
 
-  claim keeps_groups(result, self, labels) and has_decimals(result, labels, places)
+  claim keeps_groups(result, self, groups) and has_decimals(result, groups, places)
 
-  @with_free_entries(labels, (i, j) => decimal.nearest(entry(i, j), places))
+  @with_free_entries(groups, (i, j) => decimal.nearest(entry(i, j), places))
 }
 
 // The claims are written in these terms, which are never compiled.
@@ -106,10 +106,8 @@ spec fn is_rounded(entry: F64, places: Places) -> Bool {
   any x: F64 { identical(entry, decimal.nearest(x, places)) }
 }
 
-spec fn has_decimals(table: Symmetric, labels: [Int], places: Places) -> Bool {
-  table.size() == labels.size and every j in 0..labels.size {
-    every i in j..labels.size {
-      labels[i] == labels[j] or is_rounded(table.get(i, j), places)
-    }
+spec fn has_decimals(table: Symmetric, groups: Groups, places: Places) -> Bool {
+  table.size() == groups.size() and every j in 0..groups.size() {
+    every i in j..groups.size() { groups.keeps(i, j) or is_rounded(table.get(i, j), places) }
   }
 }

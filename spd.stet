@@ -4,7 +4,7 @@
 pub module
 
 part symmetric, matrix, powers, distance, paths, means, order
-part reading, repair, correlations, decimals
+part reading, repair, trusted, correlations, decimals
 
 import ./numerics/average
 import ./numerics/cholesky
@@ -12,6 +12,7 @@ import ./numerics/completion { Completion }
 import ./numerics/decimal { Places }
 import ./numerics/descent { Descent }
 import ./numerics/eigen { Spectrum }
+import ./numerics/groups { Groups, are_groups, are_together }
 import ./numerics/karcher
 import ./numerics/lattice { Lattice }
 import ./numerics/pair { Pair }

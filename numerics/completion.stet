@@ -7,6 +7,7 @@
 import ../problem { Problem }
 import ./cholesky
 import ./eigen { Spectrum }
+import ./groups { Groups }
 import ./nearest { Goal }
 import ./square { Square }
 
@@ -14,17 +15,16 @@ pub type Completion {
   // The groups' own axes, and the answer along them.
   axes: Square,
   answer: Square,
-  // The label of the group that has the smallest eigenvalue.
-  pub readonly thinnest: Int,
+  // The place of the group that has the smallest eigenvalue, unless that's a row in no group.
+  pub readonly thinnest_group: Int?,
 }
 
-// Takes the lower triangle of the correlations. Rows are in the same group if their labels are
-// equal.
-pub fn Completion.of(given: Square, labels: [Int], floor: F64) -> Completion fails Problem {
+// Takes the lower triangle of the correlations.
+pub fn Completion.of(given: Square, groups: Groups, floor: F64) -> Completion fails Problem {
   size = given.size
 
   // Jacobi's method never mixes separate groups, so axis k lies within the group of row k.
-  own = Spectrum.of(nearest.within_groups(given, labels))
+  own = Spectrum.of(groups.kept_part(given))
 
   // The aim is a little high, since those eigenvalues are rounded.
   aim = max(floor, cholesky.margin(size)) + 16.0 * F64(size) * F64.epsilon()
@@ -34,7 +34,7 @@ pub fn Completion.of(given: Square, labels: [Int], floor: F64) -> Completion fai
   goal = Goal {
     target: Square.lower(roomy.size, (i, j) => turned.get(roomy[i], roomy[j])).mirrored(),
     diagonal: roomy.map(k => own.values[k] - aim),
-    labels: roomy.map(k => labels[k]),
+    groups: groups.among(roomy),
   }
 
   found = goal.solve()
@@ -46,7 +46,7 @@ pub fn Completion.of(given: Square, labels: [Int], floor: F64) -> Completion fai
     }
   }
 
-  Completion { axes: own.axes, answer, thinnest: labels[order[size - 1]] }
+  Completion { axes: own.axes, answer, thinnest_group: groups.place_of(order[size - 1]) }
 }
 
 // Returns the correlations less a share of themselves. Only those that join different groups mean

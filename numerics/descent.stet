@@ -8,6 +8,7 @@
 import random
 import ./cholesky
 import ./decimal { Places }
+import ./groups { Groups }
 import ./square { Square, add_multiple }
 
 // These were found by trial. The weight first fades slowly, while the entries make room for each
@@ -22,17 +23,16 @@ pub type Descent {
   // The correlations to approach, and the roots of the variances.
   target: Square,
   roots: List<F64>,
-  labels: List<Int>,
+  groups: Groups,
   floor: F64,
   places: Places,
 }
 
-// Takes lower triangles, of which `start` meets the floor. An entry is never moved if its row and
-// column have equal labels.
+// Takes lower triangles, of which `start` meets the floor. The groups' entries are never moved.
 pub fn Descent.new(
   start: Square,
   target: Square,
-  labels: [Int],
+  groups: Groups,
   floor: F64,
   places: Places,
 ) -> Descent {
@@ -41,7 +41,7 @@ pub fn Descent.new(
     table: start.mirrored(),
     target: correlations(target, roots),
     roots,
-    labels,
+    groups,
     floor,
     places,
   }
@@ -63,17 +63,17 @@ pub simd fn Descent.sweep(edit self, number: Int) {
   size = @table.size
   var inverse = @inverse_of_slack() else return
   weight = @squared_distance() / F64(size) * fading[number]
-  groups = List.filled_by(size, i => i).group_by(i => @labels[i]).values()
+  partition = @groups.partition()
   var rng = random.new(number)  // The seed is fixed, so a table always gets the same answer.
   for index in 0..size {
     var row = Row.taken_from(inverse, index)
-    for group in groups {
-      if group.size == 1 or @labels[group[0]] == @labels[index] { continue }
+    for group in partition {
+      if group.size == 1 or @groups.keeps(group[0], index) { continue }
       for _ in 0..tries_per_group { @move_group(edit row, group, rng.float().powi(2), weight) }
     }
 
     for column in 0..size {
-      if @labels[column] != @labels[index] { @move_entry(edit row, column, weight) }
+      if not @groups.keeps(column, index) { @move_entry(edit row, column, weight) }
     }
 
     inverse = row.put_back()

@@ -6,7 +6,7 @@
 
 import ./cholesky
 import ./decimal { Places }
-import ./nearest
+import ./groups { Groups }
 import ./square { Square }
 
 pub type Lattice {
@@ -18,11 +18,10 @@ pub type Lattice {
   unmixes: Square,
 }
 
-// Takes a table's lower triangle. Rows are in the same group if their labels are equal. Returns
-// none if it finds no rows to combine.
-pub fn Lattice.of(lower: Square, labels: [Int], floor: F64) -> Lattice? {
+// Takes a table's lower triangle. Returns none if it finds no rows to combine.
+pub fn Lattice.of(lower: Square, groups: Groups, floor: F64) -> Lattice? {
   size = lower.size
-  var own = nearest.within_groups(lower, labels)
+  var own = groups.kept_part(lower)
   var found = Lattice {
     between: lower.minus(own),
     mixes: Square.identity(size),

@@ -1,7 +1,7 @@
 // Rows 0 and 1 are a group, and row 2 has the given entries with them.
 fn lattice_of(within: F64, first: F64, second: F64) -> Lattice? {
   rows: List<List<F64>> = [[1.0], [within, 1.0], [first, second, 1.0]]
-  Lattice.of(Square.lower(3, (i, j) => rows[i][j]), [0, 0, 1], 0.1)
+  Lattice.of(Square.lower(3, (i, j) => rows[i][j]), Groups([[0, 1]], 3), 0.1)
 }
 
 test "entries with twin rows are rounded alike, even on different sides of a tie" {

@@ -10,12 +10,13 @@ import math
 import ../problem { Problem }
 import ./anderson
 import ./eigen { Spectrum }
+import ./groups { Groups }
 import ./square { Square }
 import ./tridiagonal
 
 // `target` has both its triangles. The diagonal is positive, and the search is quickest if its
-// largest entries come first. Rows are in the same group if their labels are equal.
-pub data Goal { target: Square, diagonal: List<F64>, labels: List<Int> }
+// largest entries come first.
+pub data Goal { target: Square, diagonal: List<F64>, groups: Groups }
 
 // Each is half of what README.md promises, which leaves the rest for rounding the answer.
 const fine_tolerance = 5e-7
@@ -51,7 +52,7 @@ pub fn Goal.solve(self) -> Square fails Problem {
   while steps < max_steps {
     count = min(4 + steps, 20 + steps / 8)
     frame = Frame.balancing(self, usual_push, push_weight)
-    end = anderson.iterate(frame.point_at(guess), count, point => frame.step_from(point, @labels))
+    end = anderson.iterate(frame.point_at(guess), count, point => frame.step_from(point, @groups))
     guess = frame.guess_at(end)
     steps += count
 
@@ -63,15 +64,15 @@ pub fn Goal.solve(self) -> Square fails Problem {
     // The stretch follows an average, since following each stage's S can make the two swing
     // forever.
     usual_push = usual_push.towards(guess.push.times_transpose(), 0.5)
-    push_weight = reweighted(push_weight, frame.step_from(end, @labels), @labels)
+    push_weight = reweighted(push_weight, frame.step_from(end, @groups), @groups)
   }
 
   fail :no_convergence
 }
 
 fn Goal.has_thin_group(self) -> Bool {
-  for i, label in @labels {
-    if @diagonal[i] < thin_diagonal and @labels.count(other => other == label) > 1 { return true }
+  for row, entry in @diagonal {
+    if entry < thin_diagonal and not @groups.is_alone(row) { return true }
   }
 
   false
@@ -90,16 +91,11 @@ fn Rest.has_lasted(edit self, answer: Square, steps: Int) -> Bool {
 
 // A large S can hide a faint pull towards the target. If that's nearly all that's left of the step,
 // S should count for less, until the groups' own entries are what lags.
-fn reweighted(push_weight: F64, step: Square, labels: [Int]) -> F64 {
-  grouped = within_groups(step, labels).mirrored()
+fn reweighted(push_weight: F64, step: Square, groups: Groups) -> F64 {
+  grouped = groups.kept_part(step).mirrored()
   lag = step.dot(step) / grouped.dot(grouped)
   if lag > 30.0 { return push_weight / 2.5 }
   if lag < 4.0 { min(push_weight * 2.5, 1.0) } else { push_weight }
-}
-
-// Returns the lower triangle, with zeros wherever the row and the column have different labels.
-pub fn within_groups(lower: Square, labels: [Int]) -> Square {
-  Square.lower(lower.size, (i, j) => if labels[i] == labels[j] { lower.get(i, j) } else { 0.0 })
 }
 
 // Factors of X and S, each of which is its factor times the transpose.
@@ -116,7 +112,7 @@ simd fn Goal.fitted(self, factor: Square) -> Square {
     // The second pass removes what the first one's rounding left.
     for _ in 0..2 {
       for j in 0..i {
-        if @labels[j] != @labels[i] { continue }
+        if not @groups.keeps(j, i) { continue }
         rows.add_column(i, j, -math.dot(rows.column(i), rows.column(j)), 0)
       }
     }
@@ -141,7 +137,7 @@ fn Goal.error_bound(self, factor: Square, push_factor: Square) -> F64 {
   for j in 0..answer.size {
     if answer.get(j, j) == 0.0 { gap += @diagonal[j] * push.get(j, j) }
     for i in j + 1..answer.size {
-      if @labels[i] == @labels[j] { continue }
+      if @groups.keeps(i, j) { continue }
 
       // An entry gains most by moving as far as its slope, but the diagonal may not leave it room.
       slope = (answer.get(i, j) - @target.get(i, j) - push.get(i, j)).abs()
@@ -169,7 +165,7 @@ type Frame {
 fn Frame.balancing(goal: Goal, push: Square, push_weight: F64) -> Frame fails Problem {
   roots = goal.diagonal.map(entry => entry.sqrt())
   load = Spectrum.of(Square.lower(roots.size, (i, j) => {
-    pushed = if goal.labels[i] == goal.labels[j] { push_weight * push.get(i, j) } else { 0.0 }
+    pushed = if goal.groups.keeps(i, j) { push_weight * push.get(i, j) } else { 0.0 }
     entry = if i == j { pushed + goal.diagonal[i] } else { followed_share * pushed }
     stiffness * entry * roots[i] * roots[j]
   }))
@@ -206,12 +202,12 @@ fn Frame.guess_at(self, point: Square) -> Guess fails Problem {
 
 // The step from X to the matrix that has the groups' entries, and elsewhere best compromises
 // between the target and X + S.
-fn Frame.step_from(self, point: Square, labels: [Int]) -> Square fails Problem {
+fn Frame.step_from(self, point: Square, groups: Groups) -> Square fails Problem {
   spectrum = tridiagonal.spectrum(point)
   answer = spectrum.axes.outer_sum(spectrum.values.map(value => max(value, 0.0)))
   step = Square.lower(point.size, (i, j) => {
     entry = answer.get(i, j)
-    if labels[i] == labels[j] { return @kept.get(i, j) - entry }
+    if groups.keeps(i, j) { return @kept.get(i, j) - entry }
     stretch = @stretches[i] * @stretches[j]
     push = entry - point.get(i, j)
     (stretch * (@target.get(i, j) - stretch * entry) + push) / (stretch * stretch + 1.0)

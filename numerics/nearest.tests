@@ -15,7 +15,7 @@ test "it finds an answer that was chosen first" (seed: u32, size: Rows) {
   goal = Goal {
     target: answer.minus(push).mirrored(),
     diagonal: List.filled_by(size, i => answer.get(i, i)),
-    labels: List.filled_by(size, i => i),
+    groups: Groups([], size),
   }
 
   expect goal.solve().minus(answer).norm() < 5e-7
@@ -24,7 +24,7 @@ test "it finds an answer that was chosen first" (seed: u32, size: Rows) {
 test "a thin direction is correlated as far as it can be" {
   thin = each(0.1, 1e-3, 1e-5, 1e-12)
   target = Square.lower(3, (i, j) => if i == 2 and j == 1 { 2.0 } else { 0.0 }).mirrored()
-  answer = Goal { target, diagonal: [2.0, 1.0, thin], labels: [0, 1, 0] }.solve()
+  answer = Goal { target, diagonal: [2.0, 1.0, thin], groups: Groups([[0, 2]], 3) }.solve()
   expect answer.get(2, 1).is_near(thin.sqrt(), 5e-7)
   expect answer.get(1, 0).abs() < 5e-7
 }
