@@ -56,12 +56,12 @@ pub fn repair_correlations(
 
   // Each answer follows from one unrounded table, which lets proved.stet compare two calls.
   claim if succeeds {
-    if symmetrized(rows).meets_correlation_floor(floor) {
-      follows(result.symmetric, symmetrized(rows), decimals)
+    if Reading.of(rows).table.meets_correlation_floor(floor) {
+      follows(result.symmetric, Reading.of(rows).table, decimals)
     } else {
       follows(
         result.symmetric,
-        completed(symmetrized(rows), Groups(trusted, rows.size), floor).table,
+        completed(Reading.of(rows).table, Groups(trusted, rows.size), floor).table,
         decimals,
       )
     }
@@ -69,57 +69,46 @@ pub fn repair_correlations(
 
   if not (0.0 < floor <= 1.0) { fail :bad_correlation_floor }
   if decimals is some(count) and Places.of(count) is none { fail :bad_decimals }
-  given = symmetrized(rows)
+  Reading { table: given, was_lopsided } = Reading.of(rows)
   for row in 0..rows.size {
     if not (rows[row][row] > 0.0) { fail :bad_variance(row) }
   }
 
   check_correlations(rows)
   groups = Groups(trusted, rows.size)
-  if given.meets_correlation_floor(floor) and (decimals is none or is_symmetric(rows)) {
-    return Matrix.of(given)
+  if not given.meets_correlation_floor(floor) {
+    check_groups(given, groups, floor)
+    return Matrix.of(given.moved_to_floor(groups, floor, decimals))
   }
 
-  check_groups(given, groups, floor)
-  Matrix.of(mended(given, groups, floor, decimals))
+  // A lopsided table still needed repair, so its average is rounded like any other answer.
+  if was_lopsided and decimals is some(places) {
+    check_groups(given, groups, floor)
+    return Matrix.of(given.in_decimals(groups, floor, places))
+  }
+
+  Matrix.of(given)
 }
 
-// Takes a table that needs repair, and whose groups have passed their check.
-fn mended(given: Symmetric, groups: Groups, floor: F64, decimals: Places?) -> Symmetric
+// Repairs a table that breaks the floor, and whose groups have passed their check.
+fn Symmetric.moved_to_floor(self, groups: Groups, floor: F64, decimals: Places?) -> Symmetric
     fails Problem {
-  require groups.size() == given.size()
+  require groups.size() == @size()
 
   claim if succeeds {
-    result.meets_correlation_floor(floor) and keeps_groups(result, given, groups)
+    result.meets_correlation_floor(floor) and keeps_groups(result, self, groups)
   }
 
   claim if succeeds {
-    if given.meets_correlation_floor(floor) {
-      follows(result, given, decimals)
-    } else {
-      follows(result, completed(given, groups, floor).table, decimals)
-    }
+    follows(result, completed(self, groups, floor).table, decimals)
   }
 
   claim if succeeds and decimals is some(places) { has_decimals(result, groups, places) }
 
-  // The average of a lopsided table may meet the floor already.
-  unrounded = if given.meets_correlation_floor(floor) {
-    Unrounded { table: given }
-  } else {
-    completed(given, groups, floor)
-  }
-
+  unrounded = completed(self, groups, floor)
   if decimals is some(places) { return unrounded.table.in_decimals(groups, floor, places) }
   if unrounded.problem is some(problem) { fail problem }
   unrounded.table
-}
-
-fn is_symmetric(rows: [List<F64>]) -> Bool {
-  claim result == is_well_formed(rows)
-
-  _ = Symmetric(rows) catch _ { return false }
-  true
 }
 
 // Whether it passes the positivity check, and no eigenvalue of its correlations is below the floor

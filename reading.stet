@@ -3,25 +3,31 @@
 
 part of spd
 
-fn symmetrized(rows: [List<F64>]) -> Symmetric fails Problem {
+// If any mirrored entries differed, the rows were lopsided, and the table is their average.
+data Reading { table: Symmetric, was_lopsided: Bool }
+
+fn Reading.of(rows: [List<F64>]) -> Reading fails Problem {
   claim if succeeds {
-    every i in 0..rows.size { result.get(i, i) == rows[i][i] }
+    every i in 0..rows.size { result.table.get(i, i) == rows[i][i] }
   }
 
   claim if succeeds {
-    result.size() == rows.size
+    result.table.size() == rows.size
       and (every entries in rows { entries.size == rows.size })
       and every j in 0..rows.size {
-        every i in j..rows.size { result.get(i, j) == mirrored_average(rows, i, j) }
+        every i in j..rows.size { result.table.get(i, j) == mirrored_average(rows, i, j) }
       }
   }
 
+  claim if succeeds { result.was_lopsided == not is_well_formed(rows) }
   claim if succeeds { not has_one_triangle(rows) }
 
-  Symmetric(rows) catch :not_symmetric(_) {
+  table = Symmetric(rows) catch :not_symmetric(_) {
     check_both_triangles(rows)
-    average_of_sides(rows)
+    return Reading { table: average_of_sides(rows), was_lopsided: true }
   }
+
+  Reading { table, was_lopsided: false }
 }
 
 fn average_of_sides(rows: [List<F64>]) -> Symmetric {

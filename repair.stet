@@ -17,7 +17,7 @@ pub fn repair(rows: [List<F64>], floor: F64) -> Matrix fails Problem {
   claim if succeeds { not has_one_triangle(rows) }
 
   if not is_floor(floor) { fail :bad_floor }
-  symmetric = symmetrized(rows)
+  symmetric = Reading.of(rows).table
   if symmetric.meets_floor(floor) { return Matrix.of(symmetric) }
   repaired = Matrix.of_computed(raised_to_floor(symmetric.lower, floor))
   if not repaired.symmetric.meets_floor(floor) { fail :out_of_range }
