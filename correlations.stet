@@ -134,9 +134,8 @@ fn completed(given: Symmetric, groups: Groups, floor: F64) -> Unrounded fails Pr
       and keeps_groups(result.table, given, groups)
   }
 
-  roots = List.filled_by(given.size(), i => given.get(i, i).sqrt())
-  correlations = Square.lower(given.size(), (i, j) => given.get(i, j) / roots[i] / roots[j])
-  found = Completion.of(correlations, groups, floor)
+  units = Units.of(given.lower)
+  found = Completion.of(units.correlations(given.lower), groups, floor)
   for shrink in shrinks {
     shrunk = found.shrunk(shrink)
 
@@ -144,7 +143,7 @@ fn completed(given: Symmetric, groups: Groups, floor: F64) -> Unrounded fails Pr
     // the other. So each share gets a second try, with fewer digits.
     for grain in [0.0, F64(1).ldexp(shrink.frexp().1 - 12)] {
       repaired = given.with_free_entries(groups, (i, j) => {
-        rounded(shrunk.get(i, j), grain) * roots[i] * roots[j]
+        units.to_entry(rounded(shrunk.get(i, j), grain), i, j)
       })
 
       if repaired.meets_correlation_floor(floor) { return Unrounded { table: repaired } }
@@ -152,7 +151,7 @@ fn completed(given: Symmetric, groups: Groups, floor: F64) -> Unrounded fails Pr
   }
 
   nearest = found.shrunk(0.0)
-  table = given.with_free_entries(groups, (i, j) => nearest.get(i, j) * roots[i] * roots[j])
+  table = given.with_free_entries(groups, (i, j) => units.to_entry(nearest.get(i, j), i, j))
 
   // Only a group that's within a rounding error of failing its check leaves so little room.
   if found.thinnest_group is some(place) {

@@ -46,14 +46,10 @@ fn Symmetric.find_too_far(self, moved: Symmetric) -> Position? {
 
   claim if result is none { is_close(moved, self) }
 
+  units = Units.of(@lower)
   find_above_diagonal(@size(), (i, j) => {
-    not (@as_correlation(moved.get(i, j) - @get(i, j), i, j).abs() <= max_move)
+    not (units.to_correlation(moved.get(i, j) - @get(i, j), i, j).abs() <= max_move)
   })
-}
-
-// Takes an amount in the units of the entry at (row, column).
-fn Symmetric.as_correlation(self, amount: F64, row: Int, column: Int) -> F64 {
-  amount / @get(row, row).sqrt() / @get(column, column).sqrt()
 }
 
 // These run from about 1e-12 to exactly 1, where only the groups are left, which always fits.
@@ -97,7 +93,8 @@ fn Symmetric.with_decimals(
 spec fn is_close(moved: Symmetric, table: Symmetric) -> Bool {
   moved.size() == table.size() and every i in 0..table.size() {
     every j in i + 1..table.size() {
-      table.as_correlation(moved.get(i, j) - table.get(i, j), i, j).abs() <= max_move
+      ((moved.get(i, j) - table.get(i, j)) / table.get(i, i).sqrt() / table.get(j, j).sqrt()).abs()
+        <= 0.1
     }
   }
 }

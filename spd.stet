@@ -18,6 +18,7 @@ import ./numerics/lattice { Lattice }
 import ./numerics/pair { Pair }
 import ./numerics/singular { Ellipsoid }
 import ./numerics/square { Square }
+import ./numerics/units { Units }
 import ./problem
 
 pub type Problem = problem.Problem

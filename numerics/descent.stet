@@ -10,6 +10,7 @@ import ./cholesky
 import ./decimal { Places }
 import ./groups { Groups }
 import ./square { Square, add_multiple }
+import ./units { Units }
 
 // These were found by trial. The weight first fades slowly, while the entries make room for each
 // other, and then quickly, so that they use up what's left.
@@ -20,9 +21,9 @@ const tries_per_group = 8
 pub type Descent {
   // This is in the rows' own units, and has both its triangles.
   pub readonly table: Square,
-  // The correlations to approach, and the roots of the variances.
+  // The correlations to approach.
   target: Square,
-  roots: List<F64>,
+  units: Units,
   groups: Groups,
   floor: F64,
   places: Places,
@@ -36,24 +37,22 @@ pub fn Descent.new(
   floor: F64,
   places: Places,
 ) -> Descent {
-  roots = List.filled_by(start.size, i => start.get(i, i).sqrt())
+  units = Units.of(start)
   Descent {
     table: start.mirrored(),
-    target: correlations(target, roots),
-    roots,
+    target: units.correlations(target).mirrored(),
+    units,
     groups,
     floor,
     places,
   }
 }
 
-fn correlations(lower: Square, roots: [F64]) -> Square {
-  Square.lower(lower.size, (i, j) => lower.get(i, j) / roots[i] / roots[j]).mirrored()
-}
+fn Descent.correlations(self) -> Square { @units.correlations(@table).mirrored() }
 
 // The sum of the squared differences between the table's correlations and the target's.
 pub fn Descent.squared_distance(self) -> F64 {
-  gaps = correlations(@table, @roots).minus(@target)
+  gaps = @correlations().minus(@target)
   gaps.dot(gaps)
 }
 
@@ -85,7 +84,7 @@ pub simd fn Descent.sweep(edit self, number: Int) {
 fn Descent.inverse_of_slack(self) -> Square? {
   size = @table.size
   lowest = Square.diagonal(List.filled(size, @floor - cholesky.margin(size)))
-  factor = try cholesky.factor_shrunk(correlations(@table, @roots).minus(lowest), 0.0)
+  factor = try cholesky.factor_shrunk(@correlations().minus(lowest), 0.0)
   cholesky.solve(factor, Square.identity(size)).transposed().times_transpose().mirrored()
 }
 
@@ -94,7 +93,7 @@ fn Descent.inverse_of_slack(self) -> Square? {
 fn Descent.move_group(edit self, edit row: Row, group: [Int], share: F64, weight: F64) {
   moved = group.map(column => {
     entry = @table.get(row.index, column)
-    target = @target.get(row.index, column) * @roots[row.index] * @roots[column]
+    target = @units.to_entry(@target.get(row.index, column), row.index, column)
     decimal.nearest(entry + share * (target - entry), @places)
   })
 
@@ -103,7 +102,7 @@ fn Descent.move_group(edit self, edit row: Row, group: [Int], share: F64, weight
 
 // Takes Newton's step for one entry, or as much of it as helps.
 fn Descent.move_entry(edit self, edit row: Row, column: Int, weight: F64) {
-  unit = @roots[row.index] * @roots[column]
+  unit = @units.to_entry(1.0, row.index, column)
   entry = @table.get(row.index, column)
   pull = row.loads[column] / row.room
   slope = entry / unit - @target.get(row.index, column) + weight * pull
@@ -127,12 +126,12 @@ simd fn Descent.try_move(
 ) -> Bool {
   i = row.index
   steps = List.filled_by(columns.size, k => {
-    (values[k] - @table.get(i, columns[k])) / @roots[i] / @roots[columns[k]]
+    @units.to_correlation(values[k] - @table.get(i, columns[k]), i, columns[k])
   })
 
   var room = row.room, further = 0.0
   for k, j in columns {
-    gap = @table.get(i, j) / @roots[i] / @roots[j] - @target.get(i, j)
+    gap = @units.to_correlation(@table.get(i, j), i, j) - @target.get(i, j)
     further += steps[k] * (2.0 * gap + steps[k])
     room -= 2.0 * steps[k] * row.loads[j]
     for l, other in columns { room -= steps[k] * steps[l] * row.others.get(other, j) }
