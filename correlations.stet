@@ -54,17 +54,17 @@ pub fn repair_correlations(
     0.0 < floor <= 1.0 and are_decimals(decimals) and are_groups(trusted, rows.size)
   }
 
-  // Each answer follows from one unrounded table, which lets proved.stet compare two calls.
-  claim if succeeds {
-    if Reading.of(rows).table.meets_correlation_floor(floor) {
-      follows(result.symmetric, Reading.of(rows).table, decimals)
-    } else {
-      follows(
-        result.symmetric,
-        completed(Reading.of(rows).table, Groups(trusted, rows.size), floor).table,
-        decimals,
-      )
-    }
+  // Decimals don't change the unrounded table, which lets proved.stet compare two calls.
+  claim if succeeds and Reading.of(rows).table.meets_correlation_floor(floor) {
+    is_same_or_close(result.symmetric, Reading.of(rows).table, decimals)
+  }
+
+  claim if succeeds and not Reading.of(rows).table.meets_correlation_floor(floor) {
+    is_same_or_close(
+      result.symmetric,
+      Reading.of(rows).table.unrounded(Groups(trusted, rows.size), floor),
+      decimals,
+    )
   }
 
   if not (0.0 < floor <= 1.0) { fail :bad_correlation_floor }
@@ -90,7 +90,8 @@ pub fn repair_correlations(
   Matrix.of(given)
 }
 
-// Repairs a table that breaks the floor, and whose groups have passed their check.
+// Repairs a table that breaks the floor, and whose groups have passed their check. It finds the
+// nearest correlations, fits floats to them, and then rounds those if there are decimals.
 fn Symmetric.moved_to_floor(self, groups: Groups, floor: F64, decimals: Places?) -> Symmetric
     fails Problem {
   require groups.size() == @size()
@@ -100,15 +101,21 @@ fn Symmetric.moved_to_floor(self, groups: Groups, floor: F64, decimals: Places?)
   }
 
   claim if succeeds {
-    follows(result, completed(self, groups, floor).table, decimals)
+    is_same_or_close(result, @unrounded(groups, floor), decimals)
   }
 
   claim if succeeds and decimals is some(places) { has_decimals(result, groups, places) }
 
-  unrounded = completed(self, groups, floor)
-  if decimals is some(places) { return unrounded.table.in_decimals(groups, floor, places) }
-  if unrounded.problem is some(problem) { fail problem }
-  unrounded.table
+  if decimals is some(places) {
+    return @unrounded(groups, floor).in_decimals(groups, floor, places)
+  }
+
+  completion = Completion.of(@lower, groups, floor)
+  if @fitted_to(completion, groups, floor) is some(fitted) { return fitted }
+
+  // Only a group that's within a rounding error of failing its check leaves so little room.
+  if completion.thinnest_group is some(place) { fail :unkeepable_group(place) }
+  fail :out_of_range
 }
 
 // Whether it passes the positivity check, and no eigenvalue of its correlations is below the floor
@@ -121,48 +128,59 @@ fn Symmetric.meets_correlation_floor(self, floor: F64) -> Bool {
 // leave room for their rounding. The first of these nearly always does, and the last is under 1e-4.
 const shrinks = List.filled_by(40, k => 1e-10 * F64(1.4).powi(k))
 
-// If no floats were found that fit, the table misses the floor and `problem` says why. Decimals can
-// still start from it.
-data Unrounded { table: Symmetric, problem: Problem? = none }
+// Returns the table with the completion's correlations, in floats that meet the floor, or none if
+// the groups leave no room for any.
+fn Symmetric.fitted_to(self, completion: Completion, groups: Groups, floor: F64) -> Symmetric? {
+  require groups.size() == @size()
 
-// Returns the nearest matrix that meets the floor, where the groups have passed their check.
-fn completed(given: Symmetric, groups: Groups, floor: F64) -> Unrounded fails Problem {
-  require groups.size() == given.size()
-
-  claim if succeeds {
-    (result.problem is not none or result.table.meets_correlation_floor(floor))
-      and keeps_groups(result.table, given, groups)
+  claim if result is some(fitted) {
+    fitted.meets_correlation_floor(floor) and keeps_groups(fitted, self, groups)
   }
 
-  units = Units.of(given.lower)
-  found = Completion.of(units.correlations(given.lower), groups, floor)
   for shrink in shrinks {
-    shrunk = found.shrunk(shrink)
+    shrunk = completion.shrunk(shrink)
 
     // If two groups touch a tiny floor, twin rows in one may need exactly equal correlations with
     // the other. So each share gets a second try, with fewer digits.
     for grain in [0.0, F64(1).ldexp(shrink.frexp().1 - 12)] {
-      repaired = given.with_free_entries(groups, (i, j) => {
-        units.to_entry(rounded(shrunk.get(i, j), grain), i, j)
-      })
-
-      if repaired.meets_correlation_floor(floor) { return Unrounded { table: repaired } }
+      fitted = @with_correlations(groups, (i, j) => coarsened(shrunk.get(i, j), grain))
+      if fitted.meets_correlation_floor(floor) { return fitted }
     }
   }
 
-  nearest = found.shrunk(0.0)
-  table = given.with_free_entries(groups, (i, j) => units.to_entry(nearest.get(i, j), i, j))
-
-  // Only a group that's within a rounding error of failing its check leaves so little room.
-  if found.thinnest_group is some(place) {
-    return Unrounded { table, problem: :unkeepable_group(place) }
-  }
-
-  Unrounded { table, problem: :out_of_range }
+  none
 }
 
-fn rounded(x: F64, grain: F64) -> F64 {
+// Returns the closest multiple of `grain`. A grain of 0 keeps every digit.
+fn coarsened(x: F64, grain: F64) -> F64 {
   if grain == 0.0 { x } else { (x / grain).round() * grain }
+}
+
+// Returns the table that decimals start from and stay close to, which is the answer without them.
+// If no floats fit, decimals still may, so they start from a table that just misses the floor.
+fn Symmetric.unrounded(self, groups: Groups, floor: F64) -> Symmetric fails Problem {
+  require groups.size() == @size()
+
+  claim if succeeds { keeps_groups(result, self, groups) }
+
+  completion = Completion.of(@lower, groups, floor)
+  if @fitted_to(completion, groups, floor) is some(fitted) { return fitted }
+  unshrunk = completion.shrunk(0.0)
+  @with_correlations(groups, (i, j) => unshrunk.get(i, j))
+}
+
+// Gives the free entries these correlations.
+fn Symmetric.with_correlations(
+  self,
+  groups: Groups,
+  correlation: fn(Int, Int) -> F64,
+) -> Symmetric {
+  require groups.size() == @size()
+
+  claim keeps_groups(result, self, groups)
+
+  units = Units.of(@lower)
+  @with_free_entries(groups, (i, j) => units.to_entry(correlation(i, j), i, j))
 }
 
 // The claims are written in these terms, which are never compiled.
@@ -171,6 +189,7 @@ spec fn are_decimals(decimals: Int?) -> Bool {
   if decimals is some(count) { 0 <= count <= 12 } else { true }
 }
 
-spec fn follows(answer: Symmetric, unrounded: Symmetric, decimals: Int?) -> Bool {
+// Only decimals may take an answer away from the unrounded table, and then not far.
+spec fn is_same_or_close(answer: Symmetric, unrounded: Symmetric, decimals: Int?) -> Bool {
   identical(answer, unrounded) or (decimals is not none and is_close(answer, unrounded))
 }

@@ -10,6 +10,7 @@ import ./eigen { Spectrum }
 import ./groups { Groups }
 import ./nearest { Goal }
 import ./square { Square }
+import ./units { Units }
 
 pub type Completion {
   // The groups' own axes, and the answer along them.
@@ -19,8 +20,9 @@ pub type Completion {
   pub readonly thinnest_group: Int?,
 }
 
-// Takes the lower triangle of the correlations.
-pub fn Completion.of(given: Square, groups: Groups, floor: F64) -> Completion fails Problem {
+// Takes the lower triangle of a table, in its own units.
+pub fn Completion.of(lower: Square, groups: Groups, floor: F64) -> Completion fails Problem {
+  given = Units.of(lower).correlations(lower)
   size = given.size
 
   // Jacobi's method never mixes separate groups, so axis k lies within the group of row k.
