@@ -84,7 +84,7 @@ pub fn repair_correlations(
   // A lopsided table still needed repair, so its average is rounded like any other answer.
   if was_lopsided and decimals is some(places) {
     check_groups(given, groups, floor)
-    return Matrix.of(given.in_decimals(groups, floor, places))
+    return Matrix.of(given.rounded_within_floor(groups, floor, places))
   }
 
   Matrix.of(given)
@@ -107,7 +107,7 @@ fn Symmetric.moved_to_floor(self, groups: Groups, floor: F64, decimals: Places?)
   claim if succeeds and decimals is some(places) { has_decimals(result, groups, places) }
 
   if decimals is some(places) {
-    return @unrounded(groups, floor).in_decimals(groups, floor, places)
+    return @unrounded(groups, floor).rounded_within_floor(groups, floor, places)
   }
 
   completion = Completion.of(@lower, groups, floor)

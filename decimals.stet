@@ -6,7 +6,7 @@ const max_move = 0.1
 // Rounds the free entries. A repaired table touches the floor, so the nearest decimals often break
 // it. Then it's shrunk until they fit, and moved back as far as the floor allows. It fails if
 // that's not close enough.
-fn Symmetric.in_decimals(self, groups: Groups, floor: F64, places: Places) -> Symmetric
+fn Symmetric.rounded_within_floor(self, groups: Groups, floor: F64, places: Places) -> Symmetric
     fails Problem {
   require groups.size() == @size()
 
@@ -17,11 +17,11 @@ fn Symmetric.in_decimals(self, groups: Groups, floor: F64, places: Places) -> Sy
       and is_close(result, self)
   }
 
-  nearest = @with_decimals(groups, places, (i, j) => @get(i, j))
+  rounded = @with_decimals(groups, places, (i, j) => @get(i, j))
 
   // If even these are too far, no search can help.
-  if @find_too_far(nearest) is some(at) { fail :too_far(at) }
-  if nearest.meets_correlation_floor(floor) { return nearest }
+  if @find_too_far(rounded) is some(at) { fail :too_far(at) }
+  if rounded.meets_correlation_floor(floor) { return rounded }
 
   var best = @shrunk_to_fit(groups, floor, places)
   var search = Descent(best.lower, @lower, groups, floor, places)
@@ -66,7 +66,7 @@ fn Symmetric.shrunk_to_fit(self, groups: Groups, floor: F64, places: Places) -> 
 
     // Thin groups seldom fit unless the entries' rounding errors cancel.
     if mixing is some(found) {
-      together = found.rounded(1.0 - share, places)
+      together = found.rounded_together(1.0 - share, places)
       canceled = @with_decimals(groups, places, (i, j) => together.get(i, j))
       if canceled.meets_correlation_floor(floor) { return canceled }
     }
@@ -85,7 +85,7 @@ fn Symmetric.with_decimals(
 
   claim keeps_groups(result, self, groups) and has_decimals(result, groups, places)
 
-  @with_free_entries(groups, (i, j) => decimal.nearest(entry(i, j), places))
+  @with_free_entries(groups, (i, j) => decimal.round(entry(i, j), places))
 }
 
 // The claims are written in these terms, which are never compiled.
@@ -100,7 +100,7 @@ spec fn is_close(moved: Symmetric, table: Symmetric) -> Bool {
 }
 
 spec fn is_rounded(entry: F64, places: Places) -> Bool {
-  any x: F64 { identical(entry, decimal.nearest(x, places)) }
+  any x: F64 { identical(entry, decimal.round(x, places)) }
 }
 
 spec fn has_decimals(table: Symmetric, groups: Groups, places: Places) -> Bool {

@@ -8,7 +8,7 @@ import ../problem { Problem }
 import ./cholesky
 import ./eigen { Spectrum }
 import ./groups { Groups }
-import ./nearest { Goal }
+import ./semidefinite { Goal }
 import ./square { Square }
 import ./units { Units }
 

@@ -7,7 +7,7 @@ const max_whole = 9007199254740992.0
 
 // Returns the float that typing the nearest number with that many decimals gives, and never -0.
 // `round_to` won't do, since its product's rounding can pick the wrong neighbor.
-pub fn nearest(x: F64, places: Places) -> F64 {
+pub fn round(x: F64, places: Places) -> F64 {
   scale = F64(10).powi(places)
   scaled = x * scale
 

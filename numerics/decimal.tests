@@ -3,7 +3,7 @@ import random
 // The slow way, which prints the digits and reads them back.
 fn expect_as_typed(x: F64, places: Places) {
   typed = x.to_fixed(places).to_float() else panic("it's a number")
-  expect nearest(x, places).bits() == (if typed == 0.0 { 0.0 } else { typed }).bits()
+  expect round(x, places).bits() == (if typed == 0.0 { 0.0 } else { typed }).bits()
 }
 
 test "a number is rounded as its digits would be" (x: F64, places: Places) {
@@ -18,10 +18,10 @@ test "so is one near a tie, or with about as many digits as a float holds" (seed
     for part in [0.0, 0.5, rng.float()] {
       x = (whole + part) / F64(10).powi(places)
       expect_as_typed(x, places)
-      expect nearest(nearest(x, places), places) == nearest(x, places)
+      expect round(round(x, places), places) == round(x, places)
     }
   }
 }
 
-expect nearest(2.675, 2) == 2.67 and nearest(0.015, 2) == 0.01 and nearest(1e308, 12) == 1e308
-expect nearest(-0.002, 2).bits() == 0 and nearest(-0.0, 0).bits() == 0
+expect round(2.675, 2) == 2.67 and round(0.015, 2) == 0.01 and round(1e308, 12) == 1e308
+expect round(-0.002, 2).bits() == 0 and round(-0.0, 0).bits() == 0

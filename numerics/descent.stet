@@ -94,7 +94,7 @@ fn Descent.move_group(edit self, edit row: Row, group: [Int], share: F64, weight
   moved = group.map(column => {
     entry = @table.get(row.index, column)
     target = @units.to_entry(@target.get(row.index, column), row.index, column)
-    decimal.nearest(entry + share * (target - entry), @places)
+    decimal.round(entry + share * (target - entry), @places)
   })
 
   _ = @try_move(edit row, group, moved, weight)
@@ -110,7 +110,7 @@ fn Descent.move_entry(edit self, edit row: Row, column: Int, weight: F64) {
 
   var step = -slope / curve
   while step.is_finite() and step.abs() > F64.epsilon() {
-    moved = decimal.nearest(entry + step * unit, @places)
+    moved = decimal.round(entry + step * unit, @places)
     if moved == entry or @try_move(edit row, [column], [moved], weight) { return }
     step /= 2.0
   }

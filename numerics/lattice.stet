@@ -90,14 +90,17 @@ fn restore_triangle(edit upper: Square, k: Int) {
 
 // Returns the entries between the groups, times `scale`, as decimals apart from a rounding error.
 // Only what the nearest decimals leave over is mixed, which keeps the sums small.
-pub fn Lattice.rounded(self, scale: F64, places: Places) -> Square {
+pub fn Lattice.rounded_together(self, scale: F64, places: Places) -> Square {
   scaled = @between.with_scaled_columns(_ => scale)
-  var whole = in_decimals(scaled, places)
+  var whole = rounded_singly(scaled, places)
   rest = @mixes.transposed().times(scaled.minus(whole).mirrored()).times(@mixes)
-  whole.add(@unmixes.times(in_decimals(rest, places).mirrored()).times(@unmixes.transposed()), 1.0)
+  whole.add(
+    @unmixes.times(rounded_singly(rest, places).mirrored()).times(@unmixes.transposed()),
+    1.0,
+  )
   whole
 }
 
-fn in_decimals(lower: Square, places: Places) -> Square {
-  Square.lower(lower.size, (i, j) => decimal.nearest(lower.get(i, j), places))
+fn rounded_singly(lower: Square, places: Places) -> Square {
+  Square.lower(lower.size, (i, j) => decimal.round(lower.get(i, j), places))
 }

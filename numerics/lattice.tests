@@ -5,7 +5,8 @@ fn lattice_of(within: F64, first: F64, second: F64) -> Lattice? {
 }
 
 test "entries with twin rows are rounded alike, even on different sides of a tie" {
-  rounded = (lattice_of(0.8999, 0.3449, 0.3451) else panic("they're twins")).rounded(1.0, 2)
+  twins = lattice_of(0.8999, 0.3449, 0.3451) else panic("they're twins")
+  rounded = twins.rounded_together(1.0, 2)
   expect rounded.get(2, 0).is_near(rounded.get(2, 1), 1e-15)
   expect rounded.get(2, 0).is_near(0.345, 0.0051)
 }
