@@ -56,9 +56,9 @@ simd fn Lattice.reduce(edit self, take upper: Square) -> Bool {
     }
 
     if upper.get(k - 1, k).hypot(upper.get(k, k)) < 0.99 * upper.get(k - 1, k - 1).abs() {
-      swap_with_previous(edit upper, k)
-      swap_with_previous(edit @mixes, k)
-      swap_with_previous(edit @unmixes, k)
+      upper.swap_columns(k - 1, k)
+      @mixes.swap_columns(k - 1, k)
+      @unmixes.swap_columns(k - 1, k)
       restore_triangle(edit upper, k)
       k = max(k - 1, 1)
     } else {
@@ -67,12 +67,6 @@ simd fn Lattice.reduce(edit self, take upper: Square) -> Bool {
   }
 
   has_combined
-}
-
-fn swap_with_previous(edit square: Square, k: Int) {
-  square.edit_columns(k - 1, k, (edit a, edit b) => {
-    for i in 0..a.size { swap(edit a[i], edit b[i]) }
-  })
 }
 
 // Rotates rows k - 1 and k, to clear the entry that a swap left below the diagonal.

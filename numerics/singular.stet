@@ -88,10 +88,7 @@ inline fn move_largest_entry_first(edit factor: Square, row: Int, first: Int) {
     if factor.get(row, column).abs() > factor.get(row, largest).abs() { largest = column }
   }
 
-  if largest == first { return }
-  factor.edit_columns(first, largest, (edit a, edit b) => {
-    for i in 0..a.size { swap(edit a[i], edit b[i]) }
-  })
+  if largest != first { factor.swap_columns(first, largest) }
 }
 
 simd fn make_columns_perpendicular(edit factor: Square) fails Problem {

@@ -167,6 +167,14 @@ pub inline fn Square.add_column(edit self, target: Int, source: Int, times: F64,
   })
 }
 
+pub inline fn Square.swap_columns(edit self, a: Int, b: Int) {
+  require a != b
+
+  @edit_columns(a, b, (edit first, edit second) => {
+    for i in 0..first.size { swap(edit first[i], edit second[i]) }
+  })
+}
+
 // Lends two different columns at once.
 pub inline fn Square.edit_columns(edit self, a: Int, b: Int, change: fn(edit [F64], edit [F64])) {
   require a != b
