@@ -52,9 +52,11 @@ fn Symmetric.find_too_far(self, moved: Symmetric) -> Position? {
   })
 }
 
-// These run from about 1e-12 to exactly 1, where only the groups are left, which always fits.
+// These run from about 1e-12 to exactly 1, where only the kept entries are left.
 const decimal_shrinks = List.filled_by(125, k => F64(0.8).powi(124 - k))
 
+// Takes ever larger shares off the free entries, and returns the first decimals that meet the
+// floor. The groups must have passed their check.
 fn Symmetric.shrunk_to_fit(self, groups: Groups, floor: F64, places: Places) -> Symmetric
     fails Problem {
   require groups.size() == @size()
@@ -72,6 +74,8 @@ fn Symmetric.shrunk_to_fit(self, groups: Groups, floor: F64, places: Places) -> 
     }
   }
 
+  // No input is known to get here. The last share leaves the very table that `check_groups` passed,
+  // or with no groups a diagonal one, which meets any floor. But that isn't proved.
   fail :out_of_range
 }
 
