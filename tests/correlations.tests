@@ -2,8 +2,7 @@
 
 import spd { Position, Problem, repair_correlations }
 import ./samples { Rows, diagonal, rows_by }
-
-const three: Rows = [[1.0, 0.9, 0.8], [0.9, 1.0, 0.4], [0.8, 0.4, 1.0]]
+import ./tables { four, higham, three, two_pairs }
 
 test "a correlation beyond 1 comes down to the floor, and the variances stay" {
   (floor, covariance) = each((0.1, 5.4), (1.0, 0.0), (1e-300, 6.0))
@@ -17,7 +16,7 @@ test "a floor of 1 leaves no correlation at all" {
 }
 
 test "Higham's example is repaired, and then stays as it is" {
-  repaired = repair_correlations([[1.0, 1.0, 0.0], [1.0, 1.0, 1.0], [0.0, 1.0, 1.0]], 1e-9)
+  repaired = repair_correlations(higham, 1e-9)
   expect repaired.get(0, 1).is_near(0.7606898, 1e-6)
   expect repaired.get(1, 2).is_near(0.7606898, 1e-6)
   expect repaired.get(0, 2).is_near(0.1572981, 1e-6)
@@ -37,19 +36,13 @@ test "the floor applies to the correlations, whatever the units" {
 }
 
 test "trusted groups are kept, and an empty one has no effect" {
-  rows: Rows = [
-    [1.0, 0.9, 0.8, -0.3],
-    [0.9, 1.0, 0.1, 0.6],
-    [0.8, 0.1, 1.0, 0.7],
-    [-0.3, 0.6, 0.7, 1.0],
-  ]
-  repaired = repair_correlations(rows, 0.05, [[0, 2], [3, 1]])
+  repaired = repair_correlations(four, 0.05, [[0, 2], [3, 1]])
   expect repaired.get(0, 2) == 0.8 and repaired.get(1, 3) == 0.6
   expect repaired.get(0, 1).is_near(0.5372537, 1e-6)
   expect repaired.get(0, 3).is_near(0.0791752, 1e-6)
   expect repaired.get(1, 2).is_near(0.4042859, 1e-6)
   expect repaired.get(2, 3).is_near(0.3819329, 1e-6)
-  expect repair_correlations(rows, 0.05, [[], [1, 3], [], [2, 0]]) == repaired
+  expect repair_correlations(four, 0.05, [[], [1, 3], [], [2, 0]]) == repaired
 }
 
 test "a group that only touches the floor is kept" {
@@ -104,13 +97,6 @@ test "each failure has its own sentence, which names what's wrong" {
   expect "{Problem.repeated_row(7)}".contains("row 7 appears twice")
   expect "{Problem.unkeepable_group(7)}".contains("group 7 can't be kept")
 }
-
-const two_pairs: Rows = [
-  [1.0, 0.95, 0.0, 0.0],
-  [0.95, 1.0, 0.0, 0.0],
-  [0.0, 0.0, 1.0, 0.99],
-  [0.0, 0.0, 0.99, 1.0],
-]
 
 test "the first group that breaks the floor is named, even if a later one is thinner" {
   expect repair_correlations(two_pairs, 0.1, [[0, 1], [2, 3]]) fails :unkeepable_group(0)

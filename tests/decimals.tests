@@ -3,15 +3,7 @@
 
 import spd { Position, Problem, repair_correlations }
 import ./samples { Rows, diagonal, rows_by }
-
-const higham: Rows = [[1.0, 1.0, 0.0], [1.0, 1.0, 1.0], [0.0, 1.0, 1.0]]
-
-const four: Rows = [
-  [1.0, 0.9, 0.8, -0.3],
-  [0.9, 1.0, 0.1, 0.6],
-  [0.8, 0.1, 1.0, 0.7],
-  [-0.3, 0.6, 0.7, 1.0],
-]
+import ./tables { four, higham, largest_move }
 
 test "the answer is taken to the nearest decimals" {
   repaired = repair_correlations(higham, 1e-9, decimals: 2)
@@ -141,17 +133,10 @@ test "bad decimals are reported after the floor, and before the rows" {
   expect repair_correlations(rows, 0.1, [[7]], 13) fails :bad_decimals
 }
 
-// These take tables whose variances are 1.
-fn expect_close(rows: Rows, floor: F64, groups: [List<Int>], decimals: Int) {
-  unrounded = repair_correlations(rows, floor, groups)
-  repaired = repair_correlations(rows, floor, groups, decimals)
-  for i in 0..rows.size {
-    for j in 0..i { expect repaired.get(i, j).is_near(unrounded.get(i, j), 0.1) }
-  }
-}
-
+// Takes a table whose variances are 1.
 fn expect_close_or_too_far(rows: Rows, floor: F64, groups: [List<Int>], decimals: Int) {
-  expect_close(rows, floor, groups, decimals) catch :too_far(_) {}
+  move = largest_move(rows, floor, groups, decimals) catch :too_far(_) { return }
+  expect move <= 0.1
 }
 
 const halves_of_30 = List.filled_by(2, half => List.filled_by(15, k => 15 * half + k))
@@ -165,8 +150,8 @@ test "decimals don't wipe out a table that's one entry from valid" {
   rows[0][29] = 0.57
   rows[29][0] = 0.57
   expect_close_or_too_far(rows, 0.01, halves_of_30, 2)
-  expect_close(rows, 0.01, halves_of_30, 3)
-  expect_close(rows, 0.01, [], 2)
+  expect largest_move(rows, 0.01, halves_of_30, 3) <= 0.1
+  expect largest_move(rows, 0.01, [], 2) <= 0.1
 }
 
 test "nor one that was repaired with 3 decimals, and then changed by one step" {

@@ -4,7 +4,7 @@
 import random
 import spd { Matrix, Method, blend, mean }
 import ./exact
-import ./samples { MediumSize, Rows, SmallSize, in_mixed_units, positive, rows_by, tilted }
+import ./samples { MediumSize, Rows, SmallSize, in_mixed_units, margin, positive, rows_by, tilted }
 
 // The most that README.md allows a matrix of this size to state, with 1% for the bound's rounding.
 fn allowed_error(size: Int, thinness: F64, logs: F64) -> F64 {
@@ -54,7 +54,7 @@ test "the stated error is true, and no larger than promised, at every size" {
 fn barely_positive(edit rng: random.Rng, size: Int) -> Rows {
   rank = rng.between(1, max(size - 1, 1))
   flat = tilted(edit rng, List.filled_by(size, k => F64(Int(k < rank))))
-  lift = 2.0 * F64((size + 1) * (size + 1)) * F64.epsilon()
+  lift = 2.0 * margin(size)
   rows_by(size, (i, j) => if i == j { flat[i][i] + lift } else { flat[i][j] })
 }
 

@@ -5,54 +5,8 @@ import random { Rng }
 import spd { Matrix, repair_correlations }
 import ./exact
 import ./samples { MediumSize, Rows, SmallSize, diagonal, in_mixed_units, margin, rows_by, spread }
-
-type Groups = List<List<Int>>
-
-// Deals the rows out in a random order. Some groups may be empty, and some rows in none.
-fn random_groups(edit rng: Rng, size: Int) -> Groups {
-  var order = List.filled_by(size, row => row)
-  rng.shuffle(edit order)
-  var groups = List.filled_by(rng.below(4), _ => List<Int>())
-  for row in order {
-    place = rng.below(groups.size + 1)
-    if place < groups.size { groups[place].push(row) }
-  }
-
-  groups
-}
-
-fn is_kept(groups: Groups, i: Int, j: Int) -> Bool {
-  i == j or groups.any(group => group.has(i) and group.has(j))
-}
-
-// Correlations from -2 to 2, except that no group has an eigenvalue below `least`. One that has
-// more rows than there are samples has that very eigenvalue, apart from rounding.
-fn random_table(edit rng: Rng, size: Int, groups: Groups, least: F64) -> Rows {
-  count = rng.between(1, size)
-  samples = List.filled_by(size, _ => List.filled_by(count, _ => rng.normal()))
-  lengths = samples.map(sample => math.dot(sample, sample).sqrt())
-  draws = rows_by(size, (_, _) => 4.0 * rng.float() - 2.0)
-  rows_by(size, (i, j) => {
-    if i == j { return 1.0 }
-    if not is_kept(groups, i, j) { return draws[max(i, j)][min(i, j)] }
-    (1.0 - least) * math.dot(samples[i], samples[j]) / (lengths[i] * lengths[j])
-  })
-}
-
-// The correlations exceed a floor just if the rows exceed this.
-fn floors_of(rows: Rows, floor: F64) -> Rows {
-  diagonal(List.filled_by(rows.size, i => floor * rows[i][i]))
-}
-
-fn expect_promises(rows: Rows, floor: F64, groups: Groups, decimals: Int? = none) {
-  repaired = repair_correlations(rows, floor, groups, decimals).rows()
-  expect repaired == rows_by(rows.size, (i, j) => {
-    if is_kept(groups, i, j) { rows[i][j] } else { repaired[j][i] }
-  })
-
-  expect exact.exceeds(repaired, floors_of(rows, floor * (1.0 - 1.000001e-6)))
-  expect exact.exceeds_when_lifted(repaired, floors_of(rows, floor), 1.25 * margin(rows.size))
-  expect repair_correlations(repaired, floor, groups, decimals).rows() == repaired
+import ./tables {
+  Groups, expect_promises, floors_of, furthest, is_kept, largest_move, random_groups, random_table,
 }
 
 test "any table whose groups meet the floor is answered, and keeps them" (
@@ -124,12 +78,6 @@ fn retyped(rows: Rows, groups: Groups, decimals: Int) -> Rows {
 // These tell 0 from -0.
 fn bits_of(rows: Rows) -> List<u64> { rows.flat_map(row => row.map(entry => entry.bits())) }
 
-// The most that any correlation differs between two tables that have the same variances.
-fn furthest(a: Rows, b: Rows) -> F64 {
-  gaps = rows_by(a.size, (i, j) => (a[i][j] - b[i][j]).abs() / (a[i][i] * a[j][j]).sqrt())
-  gaps.flat_map(row => row).max() else panic("there is an entry")
-}
-
 type Decimals = Int where 0 <= it <= 12
 
 test "with decimals, any such table gets the nearest ones if they meet the floor and are close" (
@@ -148,7 +96,8 @@ test "with decimals, any such table gets the nearest ones if they meet the floor
   nearest = retyped(unrounded, groups, decimals)
   is_fitting = exact.exceeds(nearest, floors_of(rows, max(floor, 2.0 * margin(size))))
   repaired = repair_correlations(rows, floor, groups, decimals).rows() catch :too_far(_) {
-    expect unrounded != rows and not (is_fitting and furthest(nearest, unrounded) <= 0.1)
+    expect unrounded != rows
+      and not (is_fitting and furthest(nearest, unrounded, :correlations) <= 0.1)
     return
   }
 
@@ -178,21 +127,16 @@ test "with decimals, every correlation is within 0.1 of the unrounded answer's, 
     return
   }
 
-  expect furthest(repaired.rows(), repair_correlations(rows, 0.01, groups).rows()) <= 0.1 + 1e-15
+  unrounded = repair_correlations(rows, 0.01, groups)
+  expect furthest(repaired.rows(), unrounded.rows(), :correlations) <= 0.1 + 1e-15
 }
 
 // Rounding every entry by up to half a step moves eigenvalues by about the root of the size, in
 // steps, so that's about how far the entries have to go to make room. Groups can stall the search
 // sooner, so they're allowed twice as much.
-fn expect_few_steps(rows: Rows, floor: F64, groups: Groups, decimals: Int) {
-  unrounded = repair_correlations(rows, floor, groups)
-  repaired = repair_correlations(rows, floor, groups, decimals)
-  steps = (1.0 + F64(rows.size).sqrt()) * if groups.is_empty() { 1.0 } else { 2.0 }
-  for i in 0..rows.size {
-    for j in 0..i {
-      expect repaired.get(i, j).is_near(unrounded.get(i, j), steps / F64(10).powi(decimals))
-    }
-  }
+fn few_steps(size: Int, groups: Groups, decimals: Int) -> F64 {
+  steps = (1.0 + F64(size).sqrt()) * if groups.is_empty() { 1.0 } else { 2.0 }
+  steps / F64(10).powi(decimals)
 }
 
 test "decimals stay within a few steps of the unrounded answer" (
@@ -205,7 +149,8 @@ test "decimals stay within a few steps of the unrounded answer" (
   floor = each(1e-9, 0.1)
   decimals = rng.between(2, 12)
   groups = each(random_groups(edit rng, size), [])
-  expect_few_steps(random_table(edit rng, size, groups, floor + 0.05), floor, groups, decimals)
+  rows = random_table(edit rng, size, groups, floor + 0.05)
+  expect largest_move(rows, floor, groups, decimals) <= few_steps(size, groups, decimals)
 }
 
 // The first group only allows entries that are as 2 is to 3, and the second only those that add up
@@ -218,7 +163,8 @@ test "decimals stay that close beside a group that touches the floor, if some fi
   )
   free = random_table(edit rng, 10, [], 0.0)
   rows = rows_by(10, (i, j) => if max(i, j) < own.size { own[i][j] } else { free[i][j] })
-  expect_few_steps(rows, 0.1, [List.filled_by(own.size, row => row)], 2)
+  groups: Groups = [List.filled_by(own.size, row => row)]
+  expect largest_move(rows, 0.1, groups, 2) <= few_steps(10, groups, 2)
 }
 
 // Each of these has less than one step of room above the floor, whatever the number of decimals.
@@ -235,13 +181,7 @@ test "tables that were repaired with decimals can be joined, and stay close" {
   rows =
     rows_by(12, (i, j) => if i / 4 == j / 4 { parts[i / 4].get(i % 4, j % 4) } else { free[i][j] })
   expect_promises(rows, 0.01, groups, decimals)
-  unrounded = repair_correlations(rows, 0.01, groups)
-  repaired = repair_correlations(rows, 0.01, groups, decimals)
-  for i in 0..12 {
-    for j in 0..i {
-      expect repaired.get(i, j).is_near(unrounded.get(i, j), allowed)
-    }
-  }
+  expect largest_move(rows, 0.01, groups, decimals) <= allowed
 }
 
 // The accuracy that's promised for these groups.
