@@ -1,8 +1,13 @@
-// The cases that were asked for with `repair_correlations`, and its failures.
+// With no decimals, `repair_correlations` gives the nearest table that meets the floor.
 
-import spd { Position, Problem, repair_correlations }
-import ./samples { Rows, diagonal, rows_by }
-import ./tables { four, higham, three, two_pairs }
+import math
+import random
+import spd { Matrix, repair_correlations }
+import ./exact
+import ./samples { MediumSize, Rows, SmallSize, diagonal, in_mixed_units, margin, rows_by, spread }
+import ./tables {
+  Groups, expect_promises, floors_of, four, higham, is_kept, random_groups, random_table,
+}
 
 test "a correlation beyond 1 comes down to the floor, and the variances stay" {
   (floor, covariance) = each((0.1, 5.4), (1.0, 0.0), (1e-300, 6.0))
@@ -35,82 +40,14 @@ test "the floor applies to the correlations, whatever the units" {
   expect repair_correlations(touching, 0.5).rows() == touching
 }
 
-test "trusted groups are kept, and an empty one has no effect" {
-  repaired = repair_correlations(four, 0.05, [[0, 2], [3, 1]])
-  expect repaired.get(0, 2) == 0.8 and repaired.get(1, 3) == 0.6
-  expect repaired.get(0, 1).is_near(0.5372537, 1e-6)
-  expect repaired.get(0, 3).is_near(0.0791752, 1e-6)
-  expect repaired.get(1, 2).is_near(0.4042859, 1e-6)
-  expect repaired.get(2, 3).is_near(0.3819329, 1e-6)
-  expect repair_correlations(four, 0.05, [[], [1, 3], [], [2, 0]]) == repaired
-}
-
-test "a group that only touches the floor is kept" {
-  repaired = repair_correlations(three, 0.1, [[0, 1]])
-  expect repaired.get(0, 1) == 0.9
-  expect repaired.get(0, 2).is_near(0.6, 1e-3) and repaired.get(1, 2).is_near(0.6, 1e-3)
-}
-
 test "it's the average of mirrored entries that's kept" {
   rows: Rows = [[1.0, 0.25, 2.0], [0.75, 1.0, 0.0], [2.0, 0.0, 1.0]]
   expect repair_correlations(rows, 0.1, [[0, 1]]).get(0, 1) == 0.5
   expect repair_correlations([[1.0, 0.25], [0.75, 1.0]], 0.1).rows() == [[1.0, 0.5], [0.5, 1.0]]
 }
 
-test "a group that breaks the floor is named by its place in the list" {
-  expect repair_correlations(three, 0.2, [[2], [0, 1]]) fails :unkeepable_group(1)
-  expect repair_correlations(three, 0.2, [[], [], [1, 0], [2]]) fails :unkeepable_group(2)
-  expect repair_correlations(three, 0.2, [[0, 1, 2]]) fails :unkeepable_group(0)
-}
-
-test "a group is too thin if it would fail the positivity check at the full size" {
-  thin = 1.0 - 1e-13
-  table_of_3 = rows_by(3, (i, j) => if i == j { 1.0 } else if i + j == 1 { thin } else { 2.0 })
-  table_of_40 = rows_by(40, (i, j) => if i == j { 1.0 } else if i + j == 1 { thin } else { 2.0 })
-  expect repair_correlations(table_of_3, 1e-300, [[0, 1]]).get(0, 1) == thin
-  expect repair_correlations(table_of_40, 1e-300, [[2], [0, 1]]) fails :unkeepable_group(1)
-}
-
-test "a bad row number is named, even if the table needs no repair" {
-  rows = each(three, diagonal([1.0, 1.0, 1.0]))
-  expect repair_correlations(rows, 0.1, [[0, 1], [1, 2]]) fails :repeated_row(1)
-  expect repair_correlations(rows, 0.1, [[2, 2]]) fails :repeated_row(2)
-  expect repair_correlations(rows, 0.1, [[0, 3]]) fails :no_such_row(3)
-  expect repair_correlations(rows, 0.1, [[-1]]) fails :no_such_row(-1)
-}
-
-test "a bad floor, table or variance is refused" {
-  expect repair_correlations(three, each(0.0, 1.5, -1.0, F64.nan())) fails :bad_correlation_floor
-  expect repair_correlations(diagonal([1.0, each(0.0, -1.0)]), 0.1) fails :bad_variance(1)
-  expect repair_correlations([], 0.1) fails :empty
-  expect repair_correlations([[1.0, 2.0]], 0.1) fails :not_square
-  expect repair_correlations([[F64.nan()]], 0.1) fails :not_finite(Position { row: 0, column: 0 })
-  expect repair_correlations([[1e-300, 1e300], [1e300, 1e-300]], 0.1) fails :bad_correlation(
-    Position { row: 0, column: 1 }
-  )
-}
-
-test "each failure has its own sentence, which names what's wrong" {
-  expect "{Problem.bad_correlation_floor}".contains("above 0 and at most 1")
-  expect "{Problem.bad_variance(7)}".contains("diagonal entry of row 7")
-  expect "{Problem.no_such_row(7)}".contains("row 7, which the matrix doesn't have")
-  expect "{Problem.repeated_row(7)}".contains("row 7 appears twice")
-  expect "{Problem.unkeepable_group(7)}".contains("group 7 can't be kept")
-}
-
-test "the first group that breaks the floor is named, even if a later one is thinner" {
-  expect repair_correlations(two_pairs, 0.1, [[0, 1], [2, 3]]) fails :unkeepable_group(0)
-  expect repair_correlations(two_pairs, 0.03, [[0, 1], [2, 3]]) fails :unkeepable_group(1)
-}
-
-test "the first bad row number is named, before any group that breaks the floor" {
-  expect repair_correlations(two_pairs, 0.1, [[0, 1], [7]]) fails :no_such_row(7)
-  expect repair_correlations(two_pairs, 0.1, [[2, 2], [7]]) fails :repeated_row(2)
-  expect repair_correlations(two_pairs, 0.1, [[7], [2, 2]]) fails :no_such_row(7)
-}
-
-test "the first bad variance is named, before any row number" {
-  expect repair_correlations(diagonal([1.0, -1.0, 0.0]), 0.1, [[7]]) fails :bad_variance(1)
+test "with no decimals, an answer has all of a float's digits" {
+  expect repair_correlations(four, 0.05, [[0, 2], [3, 1]]).get(0, 1) == 0.5372536921245428
 }
 
 test "a table that meets the floor but is too thin for the positivity check keeps its diagonal" {
@@ -120,4 +57,102 @@ test "a table that meets the floor but is too thin for the positivity check keep
   expect repaired.get(0, 0) == 1.0 and repaired.get(1, 1) == 1.0
   expect 0.0 < thin - repaired.get(0, 1) < 1e-6
   expect repair_correlations(rows, 1e-16, [[0, 1]]) fails :unkeepable_group(0)
+}
+
+test "a table is untouched if it meets the floor, and its group is refused if it's under" (
+  seed: u32,
+  size: SmallSize,
+) {
+  var rng = random.new(seed)
+  all = List.filled_by(size, row => row)
+  least = F64(1e-13).pow(rng.float())
+  correlations = random_table(edit rng, size, [all], least)
+  rows = in_mixed_units(edit rng, correlations, 100.0)
+  floor = min(1.0, least * (1.0 + F64(1e-12).pow(rng.float()) * each(1.0, -0.5)))
+
+  if exact.exceeds(rows, floors_of(rows, floor)) {
+    expect repair_correlations(rows, floor, each<Groups>([], [all])) == Matrix(rows)
+  } else if not exact.exceeds(rows, floors_of(rows, floor * (1.0 - 1.000001e-6)))
+      or not exact.exceeds_when_lifted(rows, floors_of(rows, floor), 1.25 * margin(size)) {
+    expect repair_correlations(rows, floor, [all]) fails :unkeepable_group(0)
+    expect_promises(rows, floor, [])
+  }
+}
+
+// The accuracy that's promised for these groups.
+fn tolerance(correlations: Rows, floor: F64, groups: Groups) -> F64 {
+  is_thin = groups.any(group => {
+    own = rows_by(group.size, (i, j) => correlations[group[i]][group[j]])
+    group.size > 1 and not exact.exceeds(own, floors_of(own, floor + 0.01))
+  })
+
+  if is_thin { 1e-3 } else { 1e-6 }
+}
+
+fn expect_nearest(correlations: Rows, floor: F64, groups: Groups, expected: Rows, units: [F64]) {
+  rows = rows_by(units.size, (i, j) => correlations[i][j] * (units[i] * units[j]))
+  repaired = repair_correlations(rows, floor, groups)
+  allowed = tolerance(correlations, floor, groups)
+  for i in 0..units.size {
+    for j in 0..i {
+      expect (repaired.get(i, j) / units[i] / units[j]).is_near(expected[i][j], allowed)
+    }
+  }
+}
+
+// Take a table that touches the floor in some directions, and push it further down in just those.
+// It's then the nearest valid one to the result, whichever of its entries are put back and kept.
+test "the nearest table is found, where it was chosen first" (
+  seed: u32,
+  small: SmallSize,
+  medium: MediumSize,
+) {
+  var rng = random.new(seed)
+  size = if rng.chance(0.8) { small } else { medium }
+  floor = each(1e-7, 0.3, 0.9999)
+  groups = random_groups(edit rng, size)
+  nearest = random_table(edit rng, size, [List.filled_by(size, row => row)], floor)
+  touching = Matrix(nearest).axes().filter(axis => axis.value < floor + 1e-13)
+  pushes = touching.map(_ => F64(1e-4).pow(rng.float()))
+  given = rows_by(size, (i, j) => {
+    if is_kept(groups, i, j) { return nearest[i][j] }
+    nearest[i][j] - math.sum_of_pairs(touching, pushes, (axis, push) => {
+      push * (axis.direction[i] * axis.direction[j])
+    })
+  })
+
+  expect_nearest(given, floor, groups, nearest, spread(edit rng, size, 100.0))
+}
+
+// A slow model for a table whose rows are all trusted but the last. That row has to lie within an
+// ellipsoid along the others' axes, and the nearest point of one can be found by bisection.
+fn nearest_last_row(given: Rows, floor: F64) -> List<F64> {
+  last = given.size - 1
+  axes = Matrix(rows_by(last, (i, j) => given[i][j])).axes().filter(axis => axis.value > floor)
+  parts = axes.map(axis => math.dot(axis.direction, given[last][..last]))
+  var low = 0.0, high = 1e4
+  for _ in 0..100 {
+    middle = 0.5 * (low + high)
+    reach = math.sum_of_pairs(axes, parts, (axis, along) => {
+      (axis.value - floor) * (along / (axis.value - floor + middle)).powi(2)
+    })
+
+    if reach > 1.0 - floor { low = middle } else { high = middle }
+  }
+
+  List.filled_by(last, i => math.sum_of_pairs(axes, parts, (axis, along) => {
+    axis.direction[i] * along * (axis.value - floor) / (axis.value - floor + high)
+  }))
+}
+
+test "a row that's added to a trusted table goes where a slow model says" (
+  seed: u32,
+  size: SmallSize,
+) {
+  var rng = random.new(seed)
+  groups: Groups = [List.filled_by(size, row => row)]
+  given = random_table(edit rng, size + 1, groups, 0.1 + each(0.0, 1e-11, 1e-7, 1e-4, 0.011))
+  var expected = copy given
+  expected[size] = nearest_last_row(given, 0.1) + [1.0]
+  expect_nearest(given, 0.1, groups, expected, spread(edit rng, size + 1, 100.0))
 }

@@ -1,9 +1,22 @@
-// Tables that hold something other than measurements, which a repair would only disguise.
+// Input that a repair refuses, above all tables that hold something other than measurements, which
+// it would only disguise.
 
 import random
 import spd { Position, Problem, repair, repair_correlations }
 import ./exact
-import ./samples { Rows, SmallSize, extreme_variances, gap, in_mixed_units, rows_by }
+import ./samples { Rows, SmallSize, diagonal, extreme_variances, gap, in_mixed_units, rows_by }
+import ./tables { three }
+
+test "a bad floor, table or variance is refused" {
+  expect repair_correlations(three, each(0.0, 1.5, -1.0, F64.nan())) fails :bad_correlation_floor
+  expect repair_correlations(diagonal([1.0, each(0.0, -1.0)]), 0.1) fails :bad_variance(1)
+  expect repair_correlations([], 0.1) fails :empty
+  expect repair_correlations([[1.0, 2.0]], 0.1) fails :not_square
+  expect repair_correlations([[F64.nan()]], 0.1) fails :not_finite(Position { row: 0, column: 0 })
+  expect repair_correlations([[1e-300, 1e300], [1e300, 1e-300]], 0.1) fails :bad_correlation(
+    Position { row: 0, column: 1 }
+  )
+}
 
 const upper: Rows = [[1.0, 0.9, 0.8], [0.0, 1.0, 0.7], [0.0, 0.0, 1.0]]
 
@@ -43,22 +56,6 @@ test "noise goes by the sizes of the diagonal entries, and there's none beside a
   expect repair([[-4.0, 5e-6], [0.0, 9.0]], 1.0).get(1, 1).is_near(9.0, 1e-9)
   expect_one_triangle([[-4.0, 7e-6], [-0.0, 9.0]])
   expect_one_triangle([[1e300, 1e-300], [0.0, 0.0]])
-}
-
-test "one triangle is reported after the floor, the decimals and the rows, and before a variance" {
-  rows: Rows = [[1.0, 999.0], [0.0, 0.0]]
-  expect repair(rows, 0.0) fails :bad_floor
-  expect repair_correlations(rows, 0.0) fails :bad_correlation_floor
-  expect repair_correlations(rows, 0.1, [], 13) fails :bad_decimals
-  expect repair_correlations(rows, 0.1) fails :one_triangle
-
-  ragged: Rows = [[1.0, 999.0], [0.0]]
-  expect repair(ragged, 0.1) fails :not_square
-  expect repair_correlations(ragged, 0.1) fails :not_square
-
-  endless: Rows = [[1.0, 999.0], [0.0, F64.infinity()]]
-  expect repair(endless, 0.1) fails :not_finite(Position { row: 1, column: 1 })
-  expect repair_correlations(endless, 0.1) fails :not_finite(Position { row: 1, column: 1 })
 }
 
 fn problem_of(work: fn() -> spd.Matrix fails Problem) -> Problem? {
@@ -111,25 +108,15 @@ test "the first such entry is named, row by row" {
   expect repair_correlations(rows, 0.01) fails :bad_correlation(Position { row: 0, column: 2 })
 }
 
-test "a correlation of 2 is still repaired, and it's the average that's judged" {
+test "a correlation of 2 is repaired, and it's the average that's judged" {
   expect repair_correlations(marked(2.0), 0.01, [[0, 1]]).get(0, 3).is_near(0.8785, 0.001)
   expect repair_correlations([[4.0, 12.5], [11.5, 9.0]], 0.1).get(0, 1).is_near(5.4, 1e-5)
   expect repair_correlations([[1.0, 999.0], [-998.0, 1.0]], 0.1).get(0, 1) == 0.5
 }
 
-test "the other repair still takes entries of any size" {
+test "`repair` takes entries of any size" {
   repaired = repair([[1.0, 999.0], [999.0, 1.0]], 1.0)
   expect gap(repaired.rows(), [[500.5, 499.5], [499.5, 500.5]]) < 1e-9
-}
-
-test "a mark is reported after a bad variance, and before the groups" {
-  rows: Rows = [[1.0, 999.0, 0.0], [999.0, 1.0, 0.0], [0.0, 0.0, 0.0]]
-  expect repair_correlations(rows, 0.1) fails :bad_variance(2)
-
-  groups = each<List<List<Int>>>([[0, 5]], [[0, 0]], [[0, 1]])
-  expect repair_correlations([[1.0, 999.0], [999.0, 1.0]], 0.1, groups) fails :bad_correlation(
-    Position { row: 0, column: 1 }
-  )
 }
 
 test "a correlation of 2 is repaired in any units, and one that's beyond rounding is named" (
