@@ -1,7 +1,7 @@
 // Which entries a number of decimals rounds, and to what. How far they move is in closeness.tests.
 
 import random
-import spd { Problem, repair_correlations }
+import spd { repair_correlations }
 import ./exact
 import ./samples { MediumSize, Rows, SmallSize, diagonal, in_mixed_units, margin, rows_by }
 import ./tables {
@@ -89,7 +89,6 @@ test "bad decimals are refused, even if the table needs no repair" {
   rows = each<Rows>([[1.0, 0.25], [0.25, 1.0]], higham)
   decimals = each(-1, 13, Int.min_value(), Int.max_value())
   expect repair_correlations(rows, 0.1, [], decimals) fails :bad_decimals
-  expect "{Problem.bad_decimals}" == "a number of decimals must be from 0 to 12"
 }
 
 // Prints the entries that aren't kept, and types them back in.

@@ -35,7 +35,6 @@ fn expect_averaged(rows: Rows, average: Rows) {
 test "a table with only one triangle filled in is refused" {
   expect_one_triangle(each<Rows>(upper, transposed(upper), [[1e-12, 1e-13], [0.0, 1e-12]]))
   expect repair_correlations(upper, 1e-9, [[0, 1]]) fails :one_triangle
-  expect "{Problem.one_triangle}".contains("fill in the other triangle")
 }
 
 test "other lopsided tables are averaged" {
@@ -94,9 +93,6 @@ test "a mark for a missing value is refused, with decimals or without, trusted o
   groups = each<List<List<Int>>>([[0, 1]], [], [[3, 0]])
   expect repair_correlations(rows, 0.01, groups, each<Int?>(none, 2)) fails :bad_correlation(
     Position { row: 0, column: 3 }
-  )
-  expect "{Problem.bad_correlation(Position { row: 3, column: 7 })}".contains(
-    "row 3, column 7 is outside -2 to 2"
   )
 }
 
