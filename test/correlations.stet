@@ -2,19 +2,11 @@
 // times faster than it is as a script, so those with groups are given a minute here.
 
 import spd { Matrix }
+import ../support/rows { rows_by, runs_of }
+import ./checks { Failed, confirm }
 
 const size = 200
 const floor = 1e-4
-
-data Failed { what: Text }
-
-fn confirm(what: Str, holds: Bool) {
-  if not holds { fail Failed { what } }
-}
-
-fn rows_by(count: Int, entry: fn(Int, Int) -> F64) -> List<List<F64>> {
-  List.filled_by(count, i => List.filled_by(count, j => entry(i, j)))
-}
 
 fn wave(i: Int, j: Int) -> F64 {
   if i == j { 1.0 } else { 0.9 * F64((i + 1) * (j + 1)).sin() }
@@ -32,7 +24,7 @@ fn timed_repair(name: Str, rows: [List<F64>], groups: [List<Int>], limit: Durati
 
 // Repairs each run of `width` rows by itself, to a floor of its own, and then trusts them all.
 fn join(width: Int, own_floor: F64) {
-  groups = List.filled_by(size, row => row).chunks(width).map(group => copy group)
+  groups = runs_of(width, size)
   parts = groups.map(group => {
     spd.repair_correlations(rows_by(group.size, (i, j) => wave(group[i], group[j])), own_floor)
   })

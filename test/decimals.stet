@@ -2,23 +2,19 @@
 // than it is as a script, so each is given a minute here.
 
 import spd
+import ../support/rows { rows_by, runs_of }
+import ./checks { confirm }
 
 const size = 200
 const floor = 1e-4
 
-data Failed { what: Text }
-
-fn confirm(what: Str, holds: Bool) {
-  if not holds { fail Failed { what } }
-}
-
 // Each run of `width` rows is a trusted group, whose correlations are 0.123.
 fn repair_waves(width: Int, decimals: Int) {
-  groups = List.filled_by(size, row => row).chunks(width).map(group => copy group)
-  rows = List.filled_by(size, i => List.filled_by(size, j => {
+  groups = runs_of(width, size)
+  rows = rows_by(size, (i, j) => {
     if i == j { return 1.0 }
     if i / width == j / width { 0.123 } else { 0.9 * F64((i + 1) * (j + 1)).sin() }
-  }))
+  })
 
   start = Clock.monotonic()
   repaired = spd.repair_correlations(rows, floor, groups, decimals)
@@ -46,10 +42,10 @@ fn repair_waves(width: Int, decimals: Int) {
 
 // Both halves are trusted, and are 0.05 above the floor of 0.01.
 fn repair_halves(decimals: Int) {
-  groups = List.filled_by(size, row => row).chunks(100).map(group => copy group)
-  rows = List.filled_by(size, i => List.filled_by(size, j => {
+  groups = runs_of(100, size)
+  rows = rows_by(size, (i, j) => {
     F64(i - j).cos() * if i != j and i / 100 == j / 100 { 0.94 } else { 1.0 }
-  }))
+  })
 
   start = Clock.monotonic()
   answer: spd.Matrix? = spd.repair_correlations(rows, 0.01, groups, decimals) catch :too_far(_) {

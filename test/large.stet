@@ -2,25 +2,23 @@
 // ones with repeated eigenvalues, which are the slowest to converge.
 
 import spd { Matrix, Method }
+import ../support/rows { rows_by }
+import ./checks { confirm }
 
 const size = 100
 
-data Failed { what: Text }
-
-fn confirm(what: Str, holds: Bool) {
-  if not holds { fail Failed { what } }
-}
-
-fn rows_by(entry: fn(Int, Int) -> F64) -> List<List<F64>> {
-  List.filled_by(size, i => List.filled_by(size, j => entry(i, j)))
-}
-
 fn main() {
   matrices = [
-    Matrix(rows_by((i, j) => if i == j { 2.0 } else if (i - j).abs() == 1 { -1.0 } else { 0.0 })),
-    Matrix(rows_by((i, j) => F64(0.1).powi((i - j).abs()))),
-    Matrix(rows_by((i, j) => if i == j { 2.0 } else { 1.0 })),
-    Matrix(rows_by((i, j) => F64(min(i, j) + 1))),
+    Matrix(rows_by(size, (i, j) => if i == j {
+      2.0
+    } else if (i - j).abs() == 1 {
+      -1.0
+    } else {
+      0.0
+    })),
+    Matrix(rows_by(size, (i, j) => F64(0.1).powi((i - j).abs()))),
+    Matrix(rows_by(size, (i, j) => if i == j { 2.0 } else { 1.0 })),
+    Matrix(rows_by(size, (i, j) => F64(min(i, j) + 1))),
   ]
 
   for matrix in matrices {
@@ -31,7 +29,7 @@ fn main() {
     confirm("repair only enlarges", repaired.is_at_least(matrix))
   }
 
-  nearly_round = Matrix(rows_by((i, j) => F64(1e-7).powi((i - j).abs())))
+  nearly_round = Matrix(rows_by(size, (i, j) => F64(1e-7).powi((i - j).abs())))
   drift = nearly_round.log().exp().log_determinant - nearly_round.log_determinant
   confirm("exp doesn't inflate the determinant", drift.abs() < 2e-13)
 

@@ -3,8 +3,9 @@
 
 import random { Rng }
 import spd { Matrix, Symmetric, repair }
+import ../support/rows { Rows, rows_by }
 import ./exact
-import ./samples { MediumSize, Rows, diagonal, margin, rows_by }
+import ./samples { MediumSize, diagonal, margin }
 
 const sizes = List.filled_by(39, i => i + 2) + [64, 100, 257]
 

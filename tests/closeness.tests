@@ -3,7 +3,8 @@
 
 import random
 import spd { Position, repair_correlations }
-import ./samples { MediumSize, Rows, SmallSize, diagonal, in_mixed_units, rows_by }
+import ../support/rows { Rows, rows_by }
+import ./samples { MediumSize, SmallSize, diagonal, in_mixed_units }
 import ./tables {
   Groups, expect_promises, furthest, is_kept, largest_move, random_groups, random_table,
 }

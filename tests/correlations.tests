@@ -3,8 +3,9 @@
 import math
 import random
 import spd { Matrix, repair_correlations }
+import ../support/rows { Rows, rows_by }
 import ./exact
-import ./samples { MediumSize, Rows, SmallSize, diagonal, in_mixed_units, margin, rows_by, spread }
+import ./samples { MediumSize, SmallSize, diagonal, in_mixed_units, margin, spread }
 import ./tables {
   Groups, expect_promises, floors_of, four, higham, is_kept, random_groups, random_table,
 }

@@ -2,8 +2,9 @@
 
 import random
 import spd { repair_correlations }
+import ../support/rows { Rows, rows_by }
 import ./exact
-import ./samples { MediumSize, Rows, SmallSize, diagonal, in_mixed_units, margin, rows_by }
+import ./samples { MediumSize, SmallSize, diagonal, in_mixed_units, margin }
 import ./tables {
   Groups, expect_promises, floors_of, four, furthest, higham, is_kept, random_groups, random_table,
 }

@@ -3,8 +3,9 @@
 
 import random
 import spd { Matrix, Method, blend, mean }
+import ../support/rows { Rows, rows_by }
 import ./exact
-import ./samples { MediumSize, Rows, SmallSize, in_mixed_units, margin, positive, rows_by, tilted }
+import ./samples { MediumSize, SmallSize, in_mixed_units, margin, positive, tilted }
 
 // The most that README.md allows a matrix of this size to state, with 1% for the bound's rounding.
 fn allowed_error(size: Int, thinness: F64, logs: F64) -> F64 {

@@ -3,11 +3,11 @@
 
 import random { Rng }
 import spd { Matrix, Method, Symmetric }
+import ../support/rows { Rows, rows_by }
 import ./exact
 import ./precise { Grid }
 import ./samples {
-  Rows, chained, diagonal, extreme_correlations, extreme_variances, gap, rows_by, scaled_gap,
-  spread,
+  chained, diagonal, extreme_correlations, extreme_variances, gap, scaled_gap, spread,
 }
 
 type TinySize = Int where 2 <= it <= 4

@@ -1,7 +1,8 @@
 // Which failure a repair reports when several things are wrong, and the sentence that each prints.
 
 import spd { Position, Problem, repair, repair_correlations }
-import ./samples { Rows, diagonal, rows_by }
+import ../support/rows { Rows, rows_by }
+import ./samples { diagonal }
 import ./tables { two_pairs }
 
 // This is the whole order. The call starts with everything wrong, and each step mends just what was

@@ -2,8 +2,9 @@
 // matrix that exact arithmetic would refuse. extremes.tests asks whether the answers are right.
 
 import spd { Matrix, Method, Symmetric }
+import ../support/rows { Rows, rows_by }
 import ./exact
-import ./samples { Rows, chained, extreme_correlations, extreme_variances, rows_by }
+import ./samples { chained, extreme_correlations, extreme_variances }
 
 type Variance = Int where 0 <= it < 9
 type Correlation = Int where 0 <= it < 7

@@ -1,8 +1,7 @@
 import random
 import spd { Matrix, Symmetric, blend }
-import ./samples {
-  Rows, SmallSize, diagonal, gap, in_mixed_units, positive, product, rows_by, scaled_gap, tilted,
-}
+import ../support/rows { Rows, rows_by }
+import ./samples { SmallSize, diagonal, gap, in_mixed_units, positive, product, scaled_gap, tilted }
 
 test "the logarithm of the identity is zero, and back again" {
   identity = Matrix(diagonal([1.0, 1.0, 1.0]))

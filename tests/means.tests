@@ -1,9 +1,8 @@
 import random
 import spd { Matrix, Method, blend, mean, weighted_mean }
+import ../support/rows { Rows, rows_by }
 import ./exact
-import ./samples {
-  Rows, SmallSize, diagonal, gap, positive, rows_by, scaled_gap, spread, tilted, transformed,
-}
+import ./samples { SmallSize, diagonal, gap, positive, scaled_gap, spread, tilted, transformed }
 
 type Count = Int where 1 <= it <= 6
 

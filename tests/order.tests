@@ -1,7 +1,8 @@
 import random
 import spd { Matrix }
+import ../support/rows { rows_by }
 import ./exact
-import ./samples { SmallSize, diagonal, positive, rows_by, spread, tilted, transformed }
+import ./samples { SmallSize, diagonal, positive, spread, tilted, transformed }
 
 test "a matrix that encloses another is larger" {
   outer = Matrix([[4.0, 1.0], [1.0, 3.0]])

@@ -1,8 +1,7 @@
 import random
 import spd { Matrix }
-import ./samples {
-  Rows, SmallSize, diagonal, in_mixed_units, positive, product, rows_by, scaled_gap,
-}
+import ../support/rows { Rows, rows_by }
+import ./samples { SmallSize, diagonal, in_mixed_units, positive, product, scaled_gap }
 
 test "the axes of a tilted ellipse come smallest first" {
   axes = Matrix([[2.0, 1.0], [1.0, 2.0]]).axes()

@@ -2,7 +2,7 @@
 // have more digits than all the floats span. Nothing here calls the package.
 
 import big { Integer }
-import ./samples { Rows }
+import ../support/rows { Rows }
 
 // One matrix over another can have eigenvalues that span 4,200 bits.
 const precision = 4608

@@ -2,8 +2,9 @@
 // first two also check the model in precise.tests.
 
 import spd { Matrix, blend, distance, weighted_mean }
+import ../support/rows { Rows }
 import ./precise { Grid }
-import ./samples { Rows, gap, scaled_gap }
+import ./samples { gap, scaled_gap }
 
 const a: Rows = [[4.0, 1.0, -2.0], [1.0, 3.0, 0.5], [-2.0, 0.5, 6.0]]
 const b: Rows = [[1.0, -2.0, 0.25], [-2.0, 9.0, 1.0], [0.25, 1.0, 2.0]]

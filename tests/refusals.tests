@@ -3,8 +3,9 @@
 
 import random
 import spd { Position, Problem, repair, repair_correlations }
+import ../support/rows { Rows, rows_by }
 import ./exact
-import ./samples { Rows, SmallSize, diagonal, extreme_variances, gap, in_mixed_units, rows_by }
+import ./samples { SmallSize, diagonal, extreme_variances, gap, in_mixed_units }
 import ./tables { three }
 
 test "a bad floor, table or variance is refused" {

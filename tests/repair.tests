@@ -1,10 +1,10 @@
 import math
 import random
 import spd { Matrix, Position, repair }
+import ../support/rows { Rows, rows_by }
 import ./exact
 import ./samples {
-  MediumSize, Rows, SmallSize, diagonal, gap, in_mixed_units, margin, product, rows_by, scaled_gap,
-  spread, tilted,
+  MediumSize, SmallSize, diagonal, gap, in_mixed_units, margin, product, scaled_gap, spread, tilted,
 }
 
 test "a negative eigenvalue is raised to the floor, and the other is kept" {

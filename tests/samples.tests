@@ -2,17 +2,13 @@
 // package.
 
 import random { Rng }
+import ../support/rows { Rows, rows_by }
 
-pub type Rows = List<List<F64>>
 pub type SmallSize = Int where 1 <= it <= 6
 pub type MediumSize = Int where 7 <= it <= 20
 
 // The margin that README.md promises, which is written out here and not taken from the package.
 pub fn margin(size: Int) -> F64 { F64((size + 1) * (size + 1)) * F64.epsilon() }
-
-pub fn rows_by(size: Int, entry: fn(Int, Int) -> F64) -> Rows {
-  List.filled_by(size, i => List.filled_by(size, j => entry(i, j)))
-}
 
 pub fn diagonal(values: [F64]) -> Rows {
   rows_by(values.size, (i, j) => if i == j { values[i] } else { 0.0 })

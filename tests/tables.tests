@@ -3,8 +3,9 @@
 import math
 import random { Rng }
 import spd { repair_correlations }
+import ../support/rows { Rows, rows_by }
 import ./exact
-import ./samples { Rows, diagonal, margin, rows_by }
+import ./samples { diagonal, margin }
 
 pub type Groups = List<List<Int>>
 

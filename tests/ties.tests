@@ -3,7 +3,8 @@
 
 import random { Rng }
 import spd { Matrix, Method, blend, mean, repair }
-import ./samples { Rows, diagonal, product, rows_by, scaled_gap, spread, transformed }
+import ../support/rows { Rows, rows_by }
+import ./samples { diagonal, product, scaled_gap, spread, transformed }
 
 type LargerSize = Int where 5 <= it <= 30
 

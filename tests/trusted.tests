@@ -2,7 +2,8 @@
 
 import random
 import spd { repair_correlations }
-import ./samples { MediumSize, Rows, SmallSize, diagonal, in_mixed_units, rows_by }
+import ../support/rows { Rows, rows_by }
+import ./samples { MediumSize, SmallSize, diagonal, in_mixed_units }
 import ./tables {
   expect_promises, four, higham, is_kept, random_groups, random_table, three, two_pairs,
 }

@@ -4,14 +4,9 @@
 import math
 import random { Rng }
 import spd
-
-type Rows = List<List<F64>>
+import ../../support/rows { Rows, rows_by, runs_of }
 
 const floors = [1e-9, 0.01, 0.1]
-
-fn rows_by(size: Int, entry: fn(Int, Int) -> F64) -> Rows {
-  List.filled_by(size, i => List.filled_by(size, j => entry(i, j)))
-}
 
 // The first `count` runs of three rows are trusted, and have `room` above the floor. If that's
 // negative, each is first repaired by itself, with the same decimals.
@@ -44,8 +39,7 @@ fn repair_alone(edit rows: Rows, group: [Int], floor: F64, decimals: Int) {
 // Each table is judged by its furthest entry, in steps of the last decimal.
 fn measure(kind: Kind, size: Int, decimals: Int) {
   var rng = random.new(1), furthest = List<F64>(), too_far = 0, slowest = 0s
-  rows_in_groups = List.filled_by(min(size - 1, 3 * kind.count), row => row)
-  groups = rows_in_groups.chunks(3).map(group => copy group)
+  groups = runs_of(3, min(size - 1, 3 * kind.count))
   while furthest.size + too_far < (if size < 100 { 1000 } else { 10 }) {
     floor = floors[rng.below(floors.size)]
     var rows = random_table(edit rng, size, kind, floor)
