@@ -110,13 +110,13 @@ This is how far each answer's furthest entry was from the unrounded answer, as t
 | Trusted groups | Decimals | 4 rows | 10 rows | 30 rows | 200 rows |
 |-|-:|-:|-:|-:|-:|
 | None | 2 | 0.006, 0.013 | 0.009, 0.017 | 0.015, 0.034 | 0.041, 0.062 |
-| | 3 | 0.0006, 0.0012 | 0.0009, 0.0017 | 0.0015, 0.0031 | 0.0037, 0.0062 |
+| None | 3 | 0.0006, 0.0012 | 0.0009, 0.0017 | 0.0015, 0.0031 | 0.0037, 0.0062 |
 | Throughout, each 0.05 above the floor | 2 | 0.005, 0.013 | 0.012, 0.029 | 0.023, 0.047 | All failed |
-| | 3 | 0.0005, 0.0012 | 0.0012, 0.0038 | 0.0021, 0.0034 | 0.0054, 0.0066 |
-| Throughout, each repaired before with the same floor and decimals | 2 | 0.006, 0.048 | 0.043, 0.099; 22% failed | All failed | All failed |
-| | 3 | 0.0005, 0.0061 | 0.021, 0.096; 1% failed | 0.079, 0.1; 74% failed | All failed |
+| Throughout, each 0.05 above the floor | 3 | 0.0005, 0.0012 | 0.0012, 0.0038 | 0.0021, 0.0034 | 0.0054, 0.0066 |
+| Throughout, each repaired before with the same floor and decimals | 2 | 0.006, 0.048 | 0.043, 0.099; 22.2% failed | All failed | All failed |
+| Throughout, each repaired before with the same floor and decimals | 3 | 0.0005, 0.0061 | 0.0209, 0.0963; 1.2% failed | 0.0785, 0.0998; 74.2% failed | All failed |
 | One that touches the floor, as after a repair with no decimals | 2 | 0.099, 0.099; 99.8% failed | All failed | All failed | All failed |
-| | 3 | 0.060, 0.1; 56% failed | 0.092, 0.1; 99% failed | All failed | All failed |
+| One that touches the floor, as after a repair with no decimals | 3 | 0.0604, 0.1000; 56.2% failed | 0.0920, 0.0997; 99% failed | All failed | All failed |
 
 **So leave your trusted groups some room above the floor.** Few decimals fit beside a group that has none, and the call then usually fails. If you'll trust a table later, repair it to a higher floor than you'll use then. Large groups can need more decimals than these did, even with room, and so do small variances: between two of 1e-4, a step of 0.001 is a correlation of 10.
 
