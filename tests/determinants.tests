@@ -1,5 +1,5 @@
 // The determinant rule forgives each matrix's `log_determinant_error`, so that has to be large
-// enough to be true, and no larger than README.md says.
+// enough to be true, and no larger than NOTES.md says.
 
 import random
 import spd { Matrix, Method, blend, mean }
@@ -7,7 +7,7 @@ import ../support/rows { Rows, rows_by }
 import ./exact
 import ./samples { MediumSize, SmallSize, in_mixed_units, margin, positive, tilted }
 
-// The most that README.md allows a matrix of this size to state, with 1% for the bound's rounding.
+// The most that NOTES.md allows a matrix of this size to state, with 1% for the bound's rounding.
 fn allowed_error(size: Int, thinness: F64, logs: F64) -> F64 {
   1.01 * 4.0 * F64(size + 1) * F64.epsilon() * (thinness + logs)
 }
