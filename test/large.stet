@@ -7,15 +7,13 @@ import ./checks { confirm }
 
 const size = 100
 
+fn banded(i: Int, j: Int) -> F64 {
+  if i == j { 2.0 } else if (i - j).abs() == 1 { -1.0 } else { 0.0 }
+}
+
 fn main() {
   matrices = [
-    Matrix(rows_by(size, (i, j) => if i == j {
-      2.0
-    } else if (i - j).abs() == 1 {
-      -1.0
-    } else {
-      0.0
-    })),
+    Matrix(rows_by(size, banded)),
     Matrix(rows_by(size, (i, j) => F64(0.1).powi((i - j).abs()))),
     Matrix(rows_by(size, (i, j) => if i == j { 2.0 } else { 1.0 })),
     Matrix(rows_by(size, (i, j) => F64(min(i, j) + 1))),
