@@ -126,8 +126,8 @@ spec fn mirrored_average(rows: [List<F64>], i: Int, j: Int) -> F64 {
 }
 
 // Whether some entry is more than noise, beyond rounding, and the other side of the diagonal is all
-// zeros. The limit is 1e-6 plus 16 epsilons of itself, which is `max_noise`. It's written out, so
-// that a slip in that constant can't move the claim too.
+// zeros. The limit is 1e-6 plus 16 epsilons of itself, as `max_noise` is, but rounded up. It's
+// written out, so that a slip in that constant can't move the claim too.
 spec fn has_one_triangle(rows: [List<F64>]) -> Bool {
   any i in 0..rows.size {
     any j in 0..rows.size {
@@ -145,7 +145,7 @@ spec fn has_one_triangle(rows: [List<F64>]) -> Bool {
 }
 
 // Whether every correlation is from -2 to 2, within rounding, once mirrored entries are averaged.
-// The limit is 2 plus 16 epsilons of itself, which is `max_correlation`, written out likewise.
+// The limit is 2 plus 16 epsilons of itself, which is exactly `max_correlation`.
 spec fn are_correlations(rows: [List<F64>]) -> Bool {
   every i in 0..rows.size {
     every j in i + 1..rows.size {
