@@ -170,17 +170,13 @@ fn Symmetric.unrounded(self, groups: Groups, floor: F64) -> Symmetric fails Prob
 }
 
 // Gives the free entries these correlations.
-fn Symmetric.with_correlations(
-  self,
-  groups: Groups,
-  correlation: fn(Int, Int) -> F64,
-) -> Symmetric {
+fn Symmetric.with_correlations(self, groups: Groups, value: fn(Int, Int) -> F64) -> Symmetric {
   require groups.size() == @size()
 
   claim keeps_groups(result, self, groups)
 
   units = Units.of(@lower)
-  @with_free_entries(groups, (i, j) => units.to_entry(correlation(i, j), i, j))
+  @with_free_entries(groups, (i, j) => units.to_entry(value(i, j), i, j))
 }
 
 // The claims are written in these terms, which are never compiled.

@@ -62,19 +62,16 @@ fn check_both_triangles(rows: [List<F64>]) fails Problem {
   is_blank_above = find_above_diagonal(rows.size, (i, j) => rows[i][j] != 0.0) is none
   is_blank_below = find_above_diagonal(rows.size, (i, j) => rows[j][i] != 0.0) is none
   if not (is_blank_above or is_blank_below) { return }
-
-  units = Units(rows.size, row => rows[row][row].abs())
-  filled = find_above_diagonal(rows.size, (i, j) => {
-    not (is_noise(rows, units, i, j) and is_noise(rows, units, j, i))
-  })
-
+  filled =
+    find_above_diagonal(rows.size, (i, j) => not (is_noise(rows, i, j) and is_noise(rows, j, i)))
   if filled is not none { fail :one_triangle }
 }
 
 const max_noise = 1e-6 * rounding_allowance
 
-fn is_noise(rows: [List<F64>], units: Units, i: Int, j: Int) -> Bool {
-  rows[i][j] == 0.0 or units.to_correlation(rows[i][j].abs(), i, j) <= max_noise
+fn is_noise(rows: [List<F64>], i: Int, j: Int) -> Bool {
+  rows[i][j] == 0.0
+    or correlation(rows[i][j].abs(), rows[i][i].abs().sqrt(), rows[j][j].abs().sqrt()) <= max_noise
 }
 
 const max_correlation = 2.0 * rounding_allowance
@@ -86,9 +83,9 @@ fn check_correlations(rows: [List<F64>]) fails Problem {
 
   claim succeeds == are_correlations(rows)
 
-  units = Units(rows.size, row => rows[row][row])
   outside = find_above_diagonal(rows.size, (i, j) => {
-    not (units.to_correlation(average_at(rows, j, i), i, j).abs() <= max_correlation)
+    size = correlation(average_at(rows, j, i), rows[i][i].sqrt(), rows[j][j].sqrt()).abs()
+    not (size <= max_correlation)
   })
 
   if outside is some(at) { fail :bad_correlation(at) }

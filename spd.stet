@@ -18,7 +18,7 @@ import ./numerics/lattice { Lattice }
 import ./numerics/pair { Pair }
 import ./numerics/singular { Ellipsoid }
 import ./numerics/square { Square }
-import ./numerics/units { Units }
+import ./numerics/units { Units, correlation }
 import ./problem
 
 pub type Problem = problem.Problem

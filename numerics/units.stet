@@ -2,24 +2,26 @@
 
 import ./square { Square }
 
-// Each row's unit is the root of its variance. The two are applied one at a time, the row's first,
-// so swapping a row and a column can change an answer's last digit.
+// Takes an entry, or a change in one. A row's unit is the root of its variance. The two are applied
+// one at a time, so swapping them can change the answer's last digit.
+pub inline fn correlation(amount: F64, row_unit: F64, column_unit: F64) -> F64 {
+  amount / row_unit / column_unit
+}
+
+// The units of all a table's rows, for code that converts many entries.
 pub type Units { roots: List<F64> }
 
-pub inline fn Units.new(size: Size, variance: fn(Int) -> F64) -> Units {
-  Units { roots: List.filled_by(size, row => variance(row).sqrt()) }
+pub fn Units.of(table: Square) -> Units {
+  Units { roots: List.filled_by(table.size, row => table.get(row, row).sqrt()) }
 }
 
-// Takes the variances from a table's diagonal.
-pub fn Units.of(table: Square) -> Units { Units(table.size, row => table.get(row, row)) }
-
-// Takes an entry, or a change in one.
 pub inline fn Units.to_correlation(self, amount: F64, row: Int, column: Int) -> F64 {
-  amount / @roots[row] / @roots[column]
+  correlation(amount, @roots[row], @roots[column])
 }
 
-pub inline fn Units.to_entry(self, correlation: F64, row: Int, column: Int) -> F64 {
-  correlation * @roots[row] * @roots[column]
+// Takes a correlation.
+pub inline fn Units.to_entry(self, value: F64, row: Int, column: Int) -> F64 {
+  value * @roots[row] * @roots[column]
 }
 
 // Returns the lower triangle of a table's correlations.
